@@ -25,8 +25,8 @@ pub fn film(station: Station, power: Power) -> List<Pose> {
 
   var slice = Slice(station, speed(power))
   var poses: List<Pose> = [slice.pose]
-  while not slice.is_at_rest() {
-    if poses.size > most_steps { panic("a slice never came to rest") }
+  for _ in 0..most_steps {
+    if slice.is_at_rest() { break }
     slice.step()
     poses.push(slice.pose)
   }

@@ -1,0 +1,102 @@
+// A Round can only be made by `offer`, so the page can't show one that hasn't passed its trials.
+import ./fall { Landing }
+import ./pusher { Hold, Preload, full_wind, notch_ms }
+import ./station { Station }
+
+// Someone who watches the needle can let go within about 60 ms of a mark, once they've had time
+// to see it moving.
+const narrowest_window = 120 / notch_ms
+const earliest_window = 300 / notch_ms
+
+pub data Setup { preload: Preload, stations: List<Station> }
+
+// A run of holds, including both of its ends.
+pub data Stretch { first: Hold, last: Hold }
+
+pub fn Stretch.notches(self) -> Int { @last - @first + 1 }
+
+pub type Round {
+  pub readonly setup: Setup,
+  pub readonly window: Stretch,
+
+  // For each hold, how each slice lands.
+  trials: List<List<Landing>>,
+}
+  claim @setup.stations.size > 0 and @trials.size == full_wind + 1
+  claim every hold in 0..=full_wind { @trials[hold] == shove(@setup, hold) }
+  // The window is at least 120 ms wide, opens after at least 300 ms, and closes before full wind.
+  claim @window.notches() * notch_ms >= 120 and @window.first * notch_ms >= 300
+  claim @window.last < full_wind
+  // Every hold in the window saves every slice.
+  claim every hold in @window.first..=@window.last {
+    every station in @setup.stations { fall.landing(station, @setup.preload + hold).face() == :up }
+  }
+
+// Every table gets the same shove.
+fn shove(setup: Setup, hold: Hold) -> List<Landing> {
+  setup.stations.map(station => fall.landing(station, setup.preload + hold))
+}
+
+pub data Tally { up: Int, down: Int }
+
+pub fn tally(landings: [Landing]) -> Tally {
+  claim result.up + result.down == landings.size
+  claim result.up == landings.count(landing => landing.half_turns % 2 == 0)
+
+  Tally {
+    up: landings.count(landing => landing.face() == :up),
+    down: landings.count(landing => landing.face() == :down),
+  }
+}
+
+fn are_all_up(landings: [Landing]) -> Bool { landings.all(landing => landing.face() == :up) }
+
+// Runs a trial of every hold, and refuses the setup unless a person could save every slice.
+pub fn offer(setup: Setup) -> Round? {
+  if setup.stations.is_empty() { return none }
+  trials = List.filled_by(full_wind + 1, hold => shove(setup, hold))
+  window = try widest_window(trials.map(landings => are_all_up(landings)))
+  if window.notches() < narrowest_window { return none }
+  Round { setup, window, trials }
+}
+
+// Full wind is left out, since reaching it takes no timing.
+fn widest_window(wins: [Bool]) -> Stretch? {
+  require wins.size == full_wind + 1
+  claim if result is some(window) { is_window(wins, window) }
+
+  var widest: Stretch? = none
+  var first = earliest_window
+  for last in earliest_window..full_wind {
+    if not wins[last] {
+      first = last + 1
+    } else if last - first + 1 > (widest?.notches() else 0) {
+      widest = Stretch { first, last }
+    }
+  }
+
+  widest
+}
+
+spec fn is_window(wins: [Bool], window: Stretch) -> Bool {
+  earliest_window <= window.first
+    and window.last < full_wind
+    and every hold in window.first..=window.last { wins.get(hold) == true }
+}
+
+// The answer depends on the hold alone, and has one landing for each slice, in the tables' order.
+pub fn Round.landings(self, hold: Hold) -> [Landing] {
+  claim result.size == @setup.stations.size
+  claim every i, station in @setup.stations {
+    result[i] == fall.landing(station, @setup.preload + hold)
+  }
+
+  @trials[hold]
+}
+
+pub fn Round.is_won_by(self, hold: Hold) -> Bool {
+  claim result == (tally(@landings(hold)).down == 0)
+  claim if @window.first <= hold <= @window.last { result }
+
+  are_all_up(@landings(hold))
+}
