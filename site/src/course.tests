@@ -1,0 +1,14 @@
+import ./pusher { full_wind }
+
+expect plans.size == set_rounds
+
+test "the set rounds pass their trials, with windows all along the strip" {
+  windows = List.filled_by(set_rounds, i => open(i + 1).window)
+  expect windows.map(window => window.notches()) == [18, 17, 13, 11, 8, 7, 8, 6]
+  expect windows.map(window => window.first) == [55, 96, 33, 90, 65, 110, 38, 97]
+}
+
+test "no round is won by a tap, or by just holding on" {
+  round = open(each(1..=set_rounds))
+  expect not round.is_won_by(0) and not round.is_won_by(full_wind)
+}
