@@ -37,4 +37,9 @@ main {
 main > header { grid-column: 1 / -1 }
 
 .stage { position: relative; overflow: hidden; border: 3px solid var(--ink); border-radius: 20px }
-.stage > svg { position: absolute; inset: 0; width: 100%; height: 100% }
+
+.desk { display: flex; flex-direction: column; gap: .7rem }
+
+@media (prefers-reduced-motion: reduce) {
+  * { animation: none !important }
+}

@@ -1,5 +1,9 @@
 // The wall and the floor run far past the frame, so that they fill a box of any shape.
-import ./camera { Frame, lane_cm, receding }
+import ./camera { Frame, lane_cm, lane_origin, receding, written }
+import ./furniture { table_back }
+import ./pusher { Hold, full_wind }
+import ./station { Station }
+import ./vector { Vector }
 
 pub view Room(frame: Frame, lanes: Int) {
   wall_foot = receding.y * lane_cm * (F64(lanes) + 0.5)
@@ -37,4 +41,37 @@ view MorningWindow() {
   <path d="M-32 34v-7q8-6 16-1t16-2v10z" fill="#9ccf9b"/>
   <path d="M-32 0h32v34h-32zM-32 18h32" fill="none" stroke="#f7f3e6" stroke-width="2"/>
   <rect x="-35" y="34" width="38" height="2.4" rx="1" fill="#fffdf5"/>
+}
+
+// One winder drives every pusher, through a cable to each.
+pub view Gauge(frame: Frame, stations: [Station], hold: Hold) {
+  size = -frame.top / 125.0
+  center = Vector { x: frame.left + 14.0 * size, y: frame.top + 13.0 * size }
+
+  for lane, station in stations key lane {
+    socket = lane_origin(lane) + Vector { x: table_back, y: -F64(station.height_cm) - 3.0 }
+    sag = Vector { x: center.x - 4.0, y: socket.y + 8.0 }
+    <path
+      d="M{written(center)}Q{written(sag)} {written(socket)}"
+      fill="none"
+      stroke="#c99a4b"
+      stroke-width="1.1"
+    />
+  }
+  <g transform="translate({written(center)}) scale({size})">
+    <circle r="9" fill="#fffdf5" stroke="#c99a4b" stroke-width="1.8"/>
+    <path
+      d="M-5.2 3A6 6 0 1 1 5.2 3"
+      fill="none"
+      stroke="#3d4c52"
+      stroke-width="1.4"
+      stroke-dasharray=".4 1.66"
+    />
+    <path
+      d="M-.8 1.6L0-6.4L.8 1.6z"
+      fill="#c8372d"
+      transform="rotate({hold * 240 / full_wind - 120})"
+    />
+    <circle r="1.1" fill="#3d4c52"/>
+  </g>
 }

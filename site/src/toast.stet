@@ -40,3 +40,23 @@ pub view Side(is_buttered: Bool) {
   }
   <path class="eyes" d="M-.14-.1v.04M.14-.1v.04"/>
 }
+
+// What a strobe light catches of a slice as it falls.
+pub view Ghost(bread: Bread, pose: Pose) {
+  <path
+    class="afterimage"
+    class.buttered={shows_butter(pose)}
+    d={outline}
+    transform={slice_transform(pose, F64(bread.length_cm), 0.0)}
+  />
+}
+
+// The butter that's squeezed out from under a lost slice.
+pub view Splat(bread: Bread, pose: Pose) {
+  <g transform={slice_transform(pose, F64(bread.length_cm), bread.thickness() * 50.0)}>
+    <path
+      class="splat"
+      d={spread + "M.42-.2h.01M-.44 .12h.01M.2 .5h.01M-.2-.5h.01M.45 .24h.01M-.26 .48h.01"}
+    />
+  </g>
+}

@@ -1,0 +1,29 @@
+.wind {
+  display: grid;
+  gap: 0;
+  place-content: center;
+  width: 100%;
+  min-height: 5rem;
+  margin-bottom: 7px;
+  border: 3px solid var(--ink);
+  border-radius: 20px;
+  background: var(--jam);
+  box-shadow: 0 7px 0 var(--ink), inset 0 4px 0 #fff4;
+  color: white;
+  text-align: center;
+  touch-action: none;
+  user-select: none;
+  -webkit-user-select: none;
+  transition: translate 60ms, box-shadow 60ms;
+}
+
+.wind.held { translate: 0 6px; background: #a92a22; box-shadow: 0 1px 0 var(--ink) }
+.caption { font-size: 1.6rem; font-weight: 800; font-variant-numeric: tabular-nums; line-height: 1.2 }
+.advice { font-size: .85rem }
+
+.outcome { color: var(--faint-ink); line-height: 1.75rem; text-align: center }
+.outcome strong { color: var(--ink); font-size: 1.15rem; line-height: 1 }
+
+@media (hover: none) {
+  .keys { display: none }
+}

@@ -1,0 +1,58 @@
+// The button that winds the pusher, and the line that says what came of it.
+import ./game
+import ./pusher { as_seconds, full_wind }
+import ./round { tally }
+import ./wording
+
+pub fn press_key(event: KeyEvent) {
+  event.prevent_default()
+  if not event.repeat { game.press(:keyboard(event.key), event.time_stamp) }
+}
+
+pub view WindButton() {
+  wound = if game.is_winding { game.needle else 0 } else { 0 }
+
+  // The empty on.pointermove keeps the pointer, so that it can be let go outside the button.
+  <button
+    id="wind"
+    class="plain wind"
+    class.held={game.is_winding}
+    aria-label="Hold to wind"
+    on.pointerdown={if event.button == 0 { game.press(:pointer(event.id), event.time_stamp) }}
+    on.pointermove={}
+    on.pointerup={game.release(:pointer(event.id), event.time_stamp)}
+    on.pointercancel={game.let_slip(:pointer(event.id))}
+    on.contextmenu.prevent={}
+    on.keydown={if event.key == "Enter" { press_key(event) }}
+  >
+    <span class="caption">
+      if not game.is_winding {
+        "Hold to wind"
+      } else if wound == full_wind {
+        "Fully wound"
+      } else {
+        {as_seconds(wound)}
+      }
+    </span>
+    <span class="advice">
+      if game.is_winding {
+        "Let go to shove"
+      } else {
+        "Press here" <span class="keys">", or hold Space"</span>
+      }
+    </span>
+  </button>
+}
+
+pub view Outcome() {
+  <p class="outcome" role="status">
+    if game.finished is some(hold) {
+      <strong>{wording.outcome(tally(game.round.landings(hold)))}</strong>
+      " You held for {as_seconds(hold)}."
+    } else if game.is_falling {
+      "Watch the butter…"
+    } else {
+      "Find a hold that lands every slice butter side up."
+    }
+  </p>
+}

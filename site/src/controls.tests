@@ -1,0 +1,101 @@
+import test_tabs { css, open_tab, wait }
+import ./player { hold_space, outcome, shove }
+
+with test_tabs
+
+const prompt = "Find a hold that lands every slice butter side up."
+
+test "holding Space winds the pusher, and letting go shoves" {
+  tab = open_tab("/")
+  expect outcome(tab) == prompt
+  tab.key_down("space")
+  wait(518ms)
+  tab.key_repeat("space")
+  expect tab.texts(css(".caption")) == ["0.50 s"]
+  tab.key_up("space")
+  expect outcome(tab) == "Watch the butter…"
+  expect tab.count(css(".stamp")) == 0
+  wait(5s)
+  expect outcome(tab) == "Butter side down. You held for 0.50 s."
+  for part in [".stamp-down", ".splat", ".scorch"] { expect tab.count(css(".scene {part}")) == 1 }
+}
+
+test "the pointer can be let go outside the button" {
+  tab = open_tab("/")
+  tab.hover("Hold to wind")
+  tab.pointer_down()
+  wait(1210ms)
+  tab.point_at(css("h1"), 5.0, 5.0)
+  tab.pointer_up()
+  wait(5s)
+  expect outcome(tab) == "Butter side up! You held for 1.20 s."
+  for part in [".stamp-up", ".butter"] { expect tab.count(css(".scene {part}")) == 1 }
+  expect tab.count(css(".splat")) == 0
+}
+
+test "the same hold leaves the slice in the same place, at any frame rate" {
+  tab = open_tab("/")
+  shove(tab, 710ms)
+  place = tab.attribute(css(".scene .top"), "transform")
+  shove(tab, 2s)
+  expect tab.attribute(css(".scene .top"), "transform") != place
+  tab.set_frame_rate(3)
+  shove(tab, 710ms)
+  expect tab.attribute(css(".scene .top"), "transform") == place
+}
+
+test "the pusher waits at full wind" {
+  tab = open_tab("/")
+  tab.focus("Hold to wind")
+  tab.key_down("enter")
+  wait(6s)
+  expect tab.texts(css(".caption")) == ["Fully wound"]
+  tab.key_up("enter")
+  wait(5s)
+  expect outcome(tab) == "Butter side down. You held for 2.40 s."
+}
+
+test "Escape, or leaving the tab, unwinds without a shove" {
+  tab = open_tab("/")
+  tab.key_down("space")
+  wait(500ms)
+  if each(true, false) {
+    tab.press("escape")
+  } else {
+    tab.hide()
+    tab.show()
+  }
+
+  tab.key_repeat("space")
+  tab.key_up("space")
+  expect outcome(tab) == prompt
+  expect tab.texts(css(".caption")) == ["Hold to wind"]
+}
+
+test "an interrupted touch isn't a shove" {
+  tab = open_tab("/")
+  tab.finger_down("Hold to wind", 40.0, 30.0)
+  wait(500ms)
+  tab.cancel_touch()
+  expect outcome(tab) == prompt
+  expect tab.texts(css(".caption")) == ["Hold to wind"]
+}
+
+test "a click while Space is held neither restarts the wind nor ends it" {
+  tab = open_tab("/")
+  tab.key_down("space")
+  wait(400ms)
+  tab.click("Hold to wind")
+  wait(405ms)
+  tab.key_up("space")
+  wait(5s)
+  expect outcome(tab) == "Butter side down. You held for 0.80 s."
+}
+
+test "a new wind needn't wait for the last fall" {
+  tab = open_tab("/")
+  hold_space(tab, 310ms)
+  wait(900ms)
+  shove(tab, 1310ms)
+  expect outcome(tab) == "Butter side up! You held for 1.30 s."
+}

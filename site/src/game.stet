@@ -1,0 +1,96 @@
+// The state of play, and the things that a player can do to it.
+import ./course
+import ./pusher { Hold, hold_after }
+import ./replay { Replay, Still }
+
+// What's holding the button down. Nothing else can let it go.
+pub type Grip = keyboard(Text) | pointer(Int)
+
+data Wind { grip: Grip, began_ms: F64 }
+
+pub live round = course.open(1)
+
+var wind: Wind? = none
+var wound: Hold = 0
+
+// The latest shove, which stays on the floor until the next wind.
+var shown: Replay? = none
+var elapsed_ms = 0.0
+
+pub live is_winding = @wind is not none
+pub live is_falling = @elapsed_ms < (@shown?.duration_ms() else 0.0)
+
+// The hold that's being wound or shown.
+pub live needle: Hold? = if @is_winding { some(@wound) } else { @shown?.hold }
+
+// The hold that's shown, once all of its slices are at rest.
+pub live finished: Hold? = if @is_falling { none } else { @shown?.hold }
+
+pub live stills: List<Still> = if @shown is some(shown) {
+  shown.stills(@elapsed_ms)
+} else {
+  @round.setup.stations.map(station => replay.waiting(station, @needle else 0))
+}
+
+// A press cuts short any replay, so that nobody has to wait to try again.
+pub fn press(grip: Grip, now_ms: F64) {
+  if @is_winding { return }
+  set_tables()
+  @wind = Wind { grip, began_ms: now_ms }
+}
+
+// The hold comes from the events' own times, so a slow frame can't change it.
+pub fn release(grip: Grip, now_ms: F64) {
+  if @wind is some(wind) and wind.grip == grip { shove(wind.hold_at(now_ms)) }
+}
+
+pub fn let_slip(grip: Grip) {
+  if @wind?.grip == grip { unwind() }
+}
+
+pub fn unwind() { @wind = none }
+
+fn Wind.hold_at(self, now_ms: F64) -> Hold {
+  hold_after((now_ms - @began_ms).round().to_int_clamped())
+}
+
+fn set_tables() {
+  play.stop()
+  @wind = none
+  @wound = 0
+  @shown = none
+  @elapsed_ms = 0.0
+}
+
+fn shove(hold: Hold) {
+  set_tables()
+  @shown = Replay(@round.setup, hold)
+  play()
+}
+
+action play() {
+  restart if running
+
+  began_ms = await Window.next_frame()
+  while @is_falling {
+    now_ms = await Window.next_frame()
+    @elapsed_ms = now_ms - began_ms
+  }
+}
+
+task follow_wind {
+  run while @is_winding
+
+  loop {
+    now_ms = await Window.next_frame()
+    if @wind is some(wind) { @wound = wind.hold_at(now_ms) }
+  }
+}
+
+// A button that's let go in another window is never reported.
+task unwind_on_leaving {
+  loop {
+    await Window.wait_for(["blur", "visibilitychange"])
+    unwind()
+  }
+}
