@@ -1,3 +1,4 @@
+import ./chart { Chart }
 import ./controls { Outcome, WindButton }
 import ./game
 import ./scene { Scene }
@@ -11,6 +12,7 @@ view Page() {
     <header><h1>"Butter Side Up"</h1></header>
     <div class="stage"><Scene/></div>
     <section class="desk">
+      <Chart/>
       <Outcome/>
       <WindButton/>
     </section>

@@ -1,5 +1,7 @@
 // The state of play, and the things that a player can do to it.
+import storage
 import ./course
+import ./notebook { Notebook }
 import ./pusher { Hold, hold_after }
 import ./replay { Replay, Still }
 
@@ -9,6 +11,13 @@ pub type Grip = keyboard(Text) | pointer(Int)
 data Wind { grip: Grip, began_ms: F64 }
 
 pub live round = course.open(1)
+
+// A try is saved as it's made, so a reload can't take it back. Until its slices land, the page
+// shows the notebook from before it.
+live saved = storage.slot("notebook", Notebook {})
+var before_shove = Notebook {}
+pub live notes = if @is_falling { @before_shove } else { @saved.value }
+pub live tries = @notes.entry(1).tries
 
 var wind: Wind? = none
 var wound: Hold = 0
@@ -64,6 +73,9 @@ fn set_tables() {
 
 fn shove(hold: Hold) {
   set_tables()
+  is_win = @round.is_won_by(hold)
+  @before_shove = @saved.value
+  @saved.change(it => it.record(1, hold, is_win))
   @shown = Replay(@round.setup, hold)
   play()
 }

@@ -14,3 +14,19 @@ pub fn shove(tab: BrowserTab, time: Duration) {
 }
 
 pub fn outcome(tab: BrowserTab) -> Text { tab.texts(css(".outcome")).join("") }
+
+pub fn pins(tab: BrowserTab) -> List<Text> { tab.texts(css(".pin")) }
+
+// What's drawn on one track, as each band's face, first notch and width.
+pub fn bands(tab: BrowserTab, line: Str) -> List<Text> {
+  List.filled_by(tab.count(css("{line} .track rect")), i => {
+    band = css("{line} .track rect:nth-of-type({i + 1})")
+    face = if tab.count(css("{line} .track rect.up:nth-of-type({i + 1})")) == 1 {
+      "up"
+    } else {
+      "down"
+    }
+
+    "{face} {tab.attribute(band, "x") else "?"}+{tab.attribute(band, "width") else "?"}"
+  })
+}

@@ -1,9 +1,9 @@
-pub table Bread | label: Str | length_cm: Int | thickness_mm: Int {
-  melba         | "Melba"    | 7              | 8
-  brioche       | "Brioche"  | 9              | 12
-  sandwich      | "Sandwich" | 12             | 14
-  rye           | "Rye"      | 15             | 16
-  doorstop      | "Doorstop" | 18             | 24
+pub table Bread | length_cm: Int | thickness_mm: Int {
+  melba         | 7              | 8
+  brioche       | 9              | 12
+  sandwich      | 12             | 14
+  rye           | 15             | 16
+  doorstop      | 18             | 24
 }
 
 const lowest_cm = 25

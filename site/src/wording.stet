@@ -1,6 +1,21 @@
 // How the page puts results into words.
 import ./fall { Landing }
+import ./pusher { as_seconds }
 import ./round { Tally }
+import ./station { Bread }
+import ./strip { Row }
+
+pub fn slice(bread: Bread) -> Text { "{bread.length_cm} cm {bread.name}" }
+
+// What a screen reader says for one track of the strip.
+pub fn findings(row: Row) -> Text {
+  sentences = row.bands().map(band => {
+    last = band.first + band.notches - 1
+    "{band.face.label} from {as_seconds(band.first)} to {as_seconds(last)}."
+  })
+
+  if sentences.is_empty() { "Nothing is known yet." } else { sentences.join(" ") }
+}
 
 pub fn turns(landing: Landing) -> Text {
   halves = landing.half_turns.abs()

@@ -1,0 +1,62 @@
+.chart {
+  --portrait: 2.5rem;
+  --indent: calc(var(--portrait) + .6rem);
+  --margin: .8rem;
+  --track: clamp(1.1rem, 13dvh / var(--tables), 4.5rem);
+  position: relative;
+  display: grid;
+  gap: .4rem;
+  padding: var(--margin) var(--margin) .3rem;
+  border: 2px solid var(--rule);
+  border-radius: 16px;
+  background: #fffdf6;
+}
+
+.line { display: grid; grid-template-columns: var(--indent) minmax(0, 1fr) }
+.line p { display: flex; grid-column: 2; justify-content: space-between; font-size: .85rem; white-space: nowrap }
+.together { --track: clamp(1.6rem, 16dvh / var(--tables), 4rem); padding-top: .3rem; border-top: 2px dotted var(--rule) }
+
+.portrait { grid-row: span 2; align-self: center; width: var(--portrait); border-radius: 25%; background: var(--lane) }
+.name { color: var(--faint-ink) }
+.name b { color: var(--ink) }
+.result { font-weight: 700 }
+.result-up { color: #1f7a40 }
+.result-down { color: var(--jam) }
+
+.track, .legend li::before {
+  border-radius: 4px;
+  outline: 1px solid #b9a47d;
+  background: repeating-linear-gradient(135deg, #fffdf6 0 5px, #efe5cc 5px 7px);
+}
+
+.track { grid-column: 2; width: 100%; height: var(--track) }
+.together .track { outline: 2px solid var(--ink) }
+.track path { stroke: #d9a066; stroke-width: 2; vector-effect: non-scaling-stroke }
+rect.up { fill: var(--butter) }
+rect.down { fill: var(--burnt) }
+
+.ruler { position: relative; height: 2.2rem; margin: -.2rem 0 0 var(--indent); font-size: .72rem }
+.ruler span { position: absolute; translate: -50%; white-space: nowrap }
+.time { bottom: 0; color: var(--faint-ink) }
+
+.pin {
+  min-width: 1.15rem;
+  border: 1px solid #fffdf6;
+  border-radius: 1rem;
+  background: var(--burnt);
+  color: white;
+  font-weight: 700;
+  line-height: 1.05rem;
+  text-align: center;
+}
+
+.pin.won { border-color: var(--ink); background: var(--butter); color: var(--ink) }
+
+.sweep { position: absolute; inset: calc(var(--margin) + 1.1rem) var(--margin) 2.3rem calc(var(--margin) + var(--indent)); pointer-events: none }
+.needle { position: absolute; inset-block: 0; width: 3px; translate: -50%; border-radius: 2px; background: var(--jam); box-shadow: 0 0 0 1px white }
+
+.legend { display: flex; justify-content: center; gap: 1.2rem; margin: 0; padding: 0; color: var(--faint-ink); font-size: .8rem }
+.legend li { display: flex; align-items: center; gap: .4rem; margin: 0 }
+.legend li::before { content: ""; width: 1.2rem; height: .75rem }
+.legend .up::before { background: var(--butter) }
+.legend .down::before { background: var(--burnt) }

@@ -1,0 +1,94 @@
+// The strip, with a track for each table and one for them all. Holds run from left to right.
+import ./camera { shows_butter }
+import ./game
+import ./pusher { Hold, as_seconds, full_wind, notch_ms }
+import ./station { Station }
+import ./strip { Row }
+import ./toast { Side }
+import ./wording
+
+const notches = full_wind + 1
+const notches_per_label = 500 / notch_ms
+
+// How far along the strip the middle of a hold's cell is.
+fn percent(hold: Hold) -> F64 { (100.0 * (F64(hold) + 0.5) / F64(notches)).round_to(2) }
+
+pub view Chart() {
+  live rows = strip.rows(game.round, game.tries)
+
+  <section class="chart" aria-label="The strip" style.--tables={@rows.size}>
+    for lane, row in reverse @rows key lane {
+      <TableTrack lane={lane} station={game.round.setup.stations[lane]} row={row}/>
+    }
+    if @rows.size > 1 {
+      <div class="line together">
+        <p><b>"All the slices"</b></p>
+        <Track row={strip.combined(@rows)}/>
+      </div>
+    }
+    <Ruler/>
+    <div class="sweep">
+      if game.needle is some(hold) { <div class="needle" style.left="{percent(hold)}%"></div> }
+    </div>
+  </section>
+  <ul class="legend">
+    <li class="up">"Butter up"</li>
+    <li class="down">"Butter down"</li>
+    <li>"Not yet known"</li>
+  </ul>
+}
+
+view TableTrack(lane: Int, station: Station, row: Row) {
+  still = game.stills.get(lane) else return
+
+  <div class="line lane-{lane}">
+    <svg class="portrait" viewBox="-.75 -.75 1.5 1.5" aria-hidden="true">
+      <Side is_buttered={shows_butter(still.pose)}/>
+    </svg>
+    <p>
+      <span class="name">
+        <b>"{station.height_cm} cm table"</b>" · {wording.slice(station.bread)}"
+      </span>
+      if still.is_at_rest and game.needle is some(hold) {
+        landing = game.round.landings(hold)[lane]
+        <span class="result result-{landing.face().name}">
+          "{wording.turns(landing)}, {landing.face().name}"
+        </span>
+      }
+    </p>
+    <Track row={row}/>
+  </div>
+}
+
+view Track(row: Row) {
+  <svg
+    class="track"
+    viewBox="0 0 {notches} 1"
+    preserveAspectRatio="none"
+    role="img"
+    aria-label={wording.findings(row)}
+  >
+    for band in row.bands() key band.first {
+      <rect class={band.face.name} x={band.first} width={band.notches} height="1"/>
+    }
+    for i, hold in game.tries key i { <path d="M{hold}.5 0v1"/> }
+  </svg>
+}
+
+view Ruler() {
+  <div class="ruler">
+    for i, hold in game.tries key i {
+      <span
+        class="pin"
+        class.won={game.round.is_won_by(hold)}
+        style.left="{percent(hold)}%"
+        title="Try {i + 1}: {as_seconds(hold)}"
+      >
+        "{i + 1}"
+      </span>
+    }
+    for hold in 0..=full_wind by notches_per_label {
+      <span class="time" style.left="{percent(hold)}%">"{F64(hold * notch_ms) / 1000.0} s"</span>
+    }
+  </div>
+}

@@ -1,0 +1,65 @@
+import test_tabs { css, open_tab, wait }
+import ./player { bands, hold_space, pins, shove }
+
+with test_tabs
+
+test "the strip records each try at its hold, and reveals what's around it" {
+  tab = open_tab("/")
+  expect tab.name_of(css(".track")) == "Nothing is known yet."
+  for time in [210ms, 810ms, 1490ms] { shove(tab, time) }
+  expect pins(tab) == ["1", "2", "3"]
+  expect tab.attribute(css(".pin", text: "2"), "title") == "Try 2: 0.80 s"
+  expect tab.attribute(css(".pin", text: "2"), "style")?.contains("33.47%") == true
+  expect tab.attribute(css(".needle"), "style")?.contains("61.57%") == true
+  expect bands(tab, ".line") == ["down 7+37", "up 71+2", "down 73+5"]
+  expect tab.name_of(css(".track")).starts_with("Butter down from 0.14 s to 0.86 s. Butter up")
+  expect tab.texts(css(".result")) == ["½ turn, down"]
+  expect tab.texts(css(".time")) == ["0 s", "0.5 s", "1 s", "1.5 s", "2 s"]
+}
+
+test "the strip gives nothing away until the slice has landed" {
+  tab = open_tab("/")
+  hold_space(tab, 1210ms)
+  wait(500ms)
+  expect pins(tab) == [] and bands(tab, ".line") == [] and tab.count(css(".result")) == 0
+  wait(5s)
+  expect tab.texts(css(".pin.won")) == ["1"]
+  expect tab.texts(css(".result")) == ["1 turn, up"]
+  expect bands(tab, ".line") == ["down 0+55", "up 55+18", "down 73+48"]
+}
+
+test "a try counts once, even if a new wind or a reload cuts its fall short" {
+  tab = open_tab("/")
+  hold_space(tab, 210ms)
+  hold_space(tab, 410ms)
+  expect pins(tab) == ["1"]
+  tab.reload()
+  wait(5s)
+  expect pins(tab) == ["1", "2"]
+}
+
+test "two tabs that shove at once keep both tries" {
+  tabs = [open_tab("/"), open_tab("/")]
+  for tab in tabs { tab.key_down("space") }
+  wait(410ms)
+  for tab in tabs { tab.key_up("space") }
+  wait(5s)
+  for tab in tabs { expect pins(tab) == ["1", "2"] }
+}
+
+test "the strip still works if nothing can be saved" {
+  tab = open_tab("/")
+  tab.set_storage_full(true)
+  shove(tab, 210ms)
+  shove(tab, 410ms)
+  expect pins(tab) == ["1", "2"]
+}
+
+test "a saved hold that's out of range starts a new notebook" {
+  tab = open_tab("/")
+  tab.store(:local, "notebook", `{"entries":[[1,{"tries":[5]}]]}`)
+  expect pins(tab) == ["1"]
+  tab.store(:local, "notebook", `{"entries":[[1,{"tries":[500]}]]}`)
+  tab.reload()
+  expect pins(tab) == []
+}
