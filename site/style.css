@@ -23,6 +23,7 @@
 .lane-4 { --lane: #cc6a26 }
 
 body { background: var(--paper); color: var(--ink) }
+h1, h2, h3, p { margin: 0 }
 
 main {
   display: grid;
@@ -34,11 +35,27 @@ main {
   padding: 1rem 1.5rem 1.25rem;
 }
 
-main > header { grid-column: 1 / -1 }
+main > header { display: flex; flex-wrap: wrap; grid-column: 1 / -1; align-items: center; gap: .4rem .8rem }
+
+h1 { display: flex; align-items: center; gap: .3em; margin-right: auto; font-size: 2.1rem; font-weight: 700 }
+h1 svg { width: 1.3em; rotate: -10deg }
 
 .stage { position: relative; overflow: hidden; border: 3px solid var(--ink); border-radius: 20px }
 
 .desk { display: flex; flex-direction: column; gap: .7rem }
+
+.method { display: grid; gap: .7rem; margin: auto 0; padding: 0 1rem 0 2.2rem; color: var(--faint-ink); font-size: 1rem }
+.method b { color: var(--ink) }
+.method ::marker { color: var(--jam); font-weight: 800 }
+
+/* On a phone, everything is in one column, and the button stays under the thumb. */
+@media (max-width: 50rem) {
+  main { grid-template: auto minmax(15rem, 1fr) auto / minmax(0, 1fr); gap: .5rem; padding: .5rem .7rem }
+  main > header nav { order: 1; width: 100% }
+  h1 { font-size: 1.4rem }
+  .desk { gap: .35rem }
+  .method { order: 1; font-size: .85rem }
+}
 
 @media (prefers-reduced-motion: reduce) {
   * { animation: none !important }

@@ -1,20 +1,51 @@
 import ./chart { Chart }
 import ./controls { Outcome, WindButton }
 import ./game
+import ./notebook { tries_for_three_pats, tries_for_two_pats }
+import ./progress { Briefing, RoundPicker, Victory }
 import ./scene { Scene }
+import ./toast { Side }
 
 view Page() {
   <main
     on.keydown={if event.key == " " { controls.press_key(event) }}
     on.keydown.escape={game.unwind()}
-    on.keyup={game.release(:keyboard(event.key), event.time_stamp)}
+    on.keyup={controls.release_key(event)}
   >
-    <header><h1>"Butter Side Up"</h1></header>
-    <div class="stage"><Scene/></div>
+    <header>
+      <h1>
+        <svg viewBox="-.6 -.6 1.2 1.2" aria-hidden="true"><Side is_buttered={true}/></svg>
+        "Butter Side Up"
+      </h1>
+      <RoundPicker/>
+    </header>
+    <div class="stage">
+      <Scene/>
+      if not game.is_winding and not game.is_falling { <Victory/> }
+    </div>
     <section class="desk">
+      <Briefing/>
       <Chart/>
+      if game.number == 1 { <Method/> }
       <Outcome/>
       <WindButton/>
     </section>
   </main>
+}
+
+view Method() {
+  <ol class="method">
+    <li>
+      <b>"Hold, then let go. "</b>
+      "A longer hold shoves harder, and the same hold always lands the same way."
+    </li>
+    <li>
+      <b>"Read the strip. "</b>
+      "A try reveals the holds around it, and the gap to another try if nothing changes in between."
+    </li>
+    <li>
+      <b>"Stop the needle on yellow. "</b>
+      "Win within {tries_for_three_pats} tries for three pats of butter, or {tries_for_two_pats} for two."
+    </li>
+  </ol>
 }

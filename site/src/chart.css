@@ -2,21 +2,26 @@
   --portrait: 2.5rem;
   --indent: calc(var(--portrait) + .6rem);
   --margin: .8rem;
-  --track: clamp(1.1rem, 13dvh / var(--tables), 4.5rem);
+  --track: clamp(1.1rem, 16dvh / var(--tables), 4.5rem);
   position: relative;
+  isolation: isolate;
   display: grid;
-  gap: .4rem;
+  gap: .6rem;
   padding: var(--margin) var(--margin) .3rem;
   border: 2px solid var(--rule);
   border-radius: 16px;
   background: #fffdf6;
 }
 
-.line { display: grid; grid-template-columns: var(--indent) minmax(0, 1fr) }
+.line { display: grid; grid-template-columns: var(--indent) minmax(0, 1fr); row-gap: 2px }
 .line p { display: flex; grid-column: 2; justify-content: space-between; font-size: .85rem; white-space: nowrap }
-.together { --track: clamp(1.6rem, 16dvh / var(--tables), 4rem); padding-top: .3rem; border-top: 2px dotted var(--rule) }
+.together { --track: clamp(1.6rem, 20dvh / var(--tables), 4rem); padding-top: .3rem; border-top: 2px dotted var(--rule) }
 
 .portrait { grid-row: span 2; align-self: center; width: var(--portrait); border-radius: 25%; background: var(--lane) }
+
+/* The needle passes behind the words. */
+.line p > * { z-index: 1; background: #fffdf6 }
+
 .name { color: var(--faint-ink) }
 .name b { color: var(--ink) }
 .result { font-weight: 700 }
@@ -60,3 +65,9 @@ rect.down { fill: var(--burnt) }
 .legend li::before { content: ""; width: 1.2rem; height: .75rem }
 .legend .up::before { background: var(--butter) }
 .legend .down::before { background: var(--burnt) }
+
+@media (max-width: 50rem), (max-height: 46rem) {
+  .chart { --portrait: 1.7rem; --margin: .5rem; --track: clamp(.7rem, 5dvh / var(--tables), 3rem); gap: .2rem }
+  .line p { font-size: .75rem }
+  .together { --track: 1.4rem }
+}

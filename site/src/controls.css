@@ -21,9 +21,14 @@
 .caption { font-size: 1.6rem; font-weight: 800; font-variant-numeric: tabular-nums; line-height: 1.2 }
 .advice { font-size: .85rem }
 
-.outcome { color: var(--faint-ink); line-height: 1.75rem; text-align: center }
+.outcome { margin-top: auto; color: var(--faint-ink); line-height: 1.75rem; text-align: center }
 .outcome strong { color: var(--ink); font-size: 1.15rem; line-height: 1 }
 
 @media (hover: none) {
   .keys { display: none }
+}
+
+@media (max-width: 50rem), (max-height: 46rem) {
+  .wind { position: sticky; bottom: .8rem; min-height: 4rem }
+  .caption { font-size: 1.3rem }
 }

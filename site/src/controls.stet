@@ -9,12 +9,17 @@ pub fn press_key(event: KeyEvent) {
   if not event.repeat { game.press(:keyboard(event.key), event.time_stamp) }
 }
 
+pub fn release_key(event: KeyEvent) {
+  // Space always winds, so it mustn't also click whichever button has the focus.
+  if event.key == " " { event.prevent_default() }
+  game.release(:keyboard(event.key), event.time_stamp)
+}
+
 pub view WindButton() {
   wound = if game.is_winding { game.needle else 0 } else { 0 }
 
   // The empty on.pointermove keeps the pointer, so that it can be let go outside the button.
   <button
-    id="wind"
     class="plain wind"
     class.held={game.is_winding}
     aria-label="Hold to wind"

@@ -3,25 +3,56 @@ import ./round { Round, Setup, offer }
 import ./pusher { Preload }
 import ./station { Bread, Height, Station }
 
-data Plan { title: Text, setup: Setup }
+data Plan { title: Text, remark: Text, setup: Setup }
 
-fn plan(title: Str, preload: Preload, tables: [(Height, Bread)]) -> Plan {
-  stations = tables.map(((height_cm, bread)) => Station { height_cm, bread })
-  Plan { title, setup: Setup { preload, stations } }
+fn laid(preload: Preload, tables: [(Height, Bread)]) -> Setup {
+  Setup { preload, stations: tables.map(((height_cm, bread)) => Station { height_cm, bread }) }
 }
 
 // Tables go from the lowest to the highest.
 const plans: List<Plan> = [
-  plan("The kitchen table", 0, [(70, :sandwich)]),
-  plan("Table for two", 80, [(25, :sandwich), (65, :melba)]),
-  plan("Little and large", 0, [(50, :melba), (105, :rye)]),
-  plan("The three bears", 120, [(35, :sandwich), (65, :rye), (110, :doorstop)]),
-  plan("High tea", 0, [(70, :sandwich), (115, :doorstop), (135, :melba)]),
-  plan("Brunch", 100, [(35, :sandwich), (50, :doorstop), (65, :rye), (100, :brioche)]),
-  plan("The buffet", 0, [(50, :melba), (85, :sandwich), (105, :brioche), (130, :doorstop)]),
-  plan("The full breakfast", 120, [
-    (30, :brioche), (50, :rye), (70, :doorstop), (110, :sandwich), (135, :melba),
-  ]),
+  Plan {
+    title: "The kitchen table",
+    remark: "Toast likes to make half a turn on its way down. Can you coax it into a whole one?",
+    setup: laid(0, [(70, :sandwich)]),
+  },
+  Plan {
+    title: "Table for two",
+    remark: "One shove, two tables. A slice with no time to turn is safe too.",
+    setup: laid(80, [(25, :sandwich), (65, :melba)]),
+  },
+  Plan {
+    title: "Little and large",
+    remark: "Small slices spin quickly, and large ones take their time. Find where they agree.",
+    setup: laid(0, [(50, :melba), (105, :rye)]),
+  },
+  Plan {
+    title: "The three bears",
+    remark: "Not too soft, and not too hard. Watch for a lucky cartwheel.",
+    setup: laid(120, [(35, :sandwich), (65, :rye), (110, :doorstop)]),
+  },
+  Plan {
+    title: "High tea",
+    remark: "From up here, a slice can turn too far.",
+    setup: laid(0, [(70, :sandwich), (115, :doorstop), (135, :melba)]),
+  },
+  Plan {
+    title: "Brunch",
+    remark: "There are four tables to please, and one lost slice spoils it for everyone.",
+    setup: laid(100, [(35, :sandwich), (50, :doorstop), (65, :rye), (100, :brioche)]),
+  },
+  Plan {
+    title: "The buffet",
+    remark: "Space your first tries well apart, and let the strip fill in the gaps.",
+    setup: laid(0, [(50, :melba), (85, :sandwich), (105, :brioche), (130, :doorstop)]),
+  },
+  Plan {
+    title: "The full breakfast",
+    remark: "Five tables, five loaves, and about an eighth of a second to spare.",
+    setup: laid(120, [
+      (30, :brioche), (50, :rye), (70, :doorstop), (110, :sandwich), (135, :melba),
+    ]),
+  },
 ]
 
 pub const set_rounds = 8
@@ -29,6 +60,8 @@ pub const set_rounds = 8
 pub type RoundNumber = Int where 1 <= it <= set_rounds
 
 pub fn title(number: RoundNumber) -> Text { plans[number - 1].title }
+
+pub fn remark(number: RoundNumber) -> Text { plans[number - 1].remark }
 
 pub fn open(number: RoundNumber) -> Round {
   offer(plans[number - 1].setup) else panic("a set round failed its trial runs")

@@ -1,6 +1,6 @@
 // The state of play, and the things that a player can do to it.
 import storage
-import ./course
+import ./course { RoundNumber }
 import ./notebook { Notebook }
 import ./pusher { Hold, hold_after }
 import ./replay { Replay, Still }
@@ -10,14 +10,18 @@ pub type Grip = keyboard(Text) | pointer(Int)
 
 data Wind { grip: Grip, began_ms: F64 }
 
-pub live round = course.open(1)
-
 // A try is saved as it's made, so a reload can't take it back. Until its slices land, the page
 // shows the notebook from before it.
 live saved = storage.slot("notebook", Notebook {})
 var before_shove = Notebook {}
 pub live notes = if @is_falling { @before_shove } else { @saved.value }
-pub live tries = @notes.entry(1).tries
+
+pub var number: RoundNumber = @saved.value.open_at
+pub live round = course.open(@number)
+pub live tries = @notes.entry(@number).tries
+
+// How many tries it took to win, on the strip as it stands.
+pub live won_in: Int? = @tries.find_where(hold => @round.is_won_by(hold)).map(index => index + 1)
 
 var wind: Wind? = none
 var wound: Hold = 0
@@ -59,6 +63,18 @@ pub fn let_slip(grip: Grip) {
 
 pub fn unwind() { @wind = none }
 
+pub fn go_to(chosen: RoundNumber) {
+  set_tables()
+  @number = chosen
+  @saved.change(it => it.open_at = chosen)
+}
+
+pub fn wipe_strip() {
+  set_tables()
+  current = @number
+  @saved.change(it => it.wipe_strip(current))
+}
+
 fn Wind.hold_at(self, now_ms: F64) -> Hold {
   hold_after((now_ms - @began_ms).round().to_int_clamped())
 }
@@ -73,9 +89,9 @@ fn set_tables() {
 
 fn shove(hold: Hold) {
   set_tables()
-  is_win = @round.is_won_by(hold)
+  (current, is_win) = (@number, @round.is_won_by(hold))
   @before_shove = @saved.value
-  @saved.change(it => it.record(1, hold, is_win))
+  @saved.change(it => it.record(current, hold, is_win))
   @shown = Replay(@round.setup, hold)
   play()
 }

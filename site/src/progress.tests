@@ -1,0 +1,78 @@
+import test_tabs { css, open_tab, wait }
+import ./player { bands, hold_space, outcome, pins, shove }
+
+with test_tabs
+
+test "a win is scored, leads to the next round, and outlasts a reload" {
+  tab = open_tab("/")
+  for _ in 0..5 { hold_space(tab, 100ms) }
+  wait(5s)
+  expect not tab.is_visible("Next round")
+  shove(tab, 1210ms)
+  expect tab.texts(css(".victory h3, .victory p"))
+    == ["Saved in 6 tries", "The widest window is 0.36 s."]
+  expect tab.count(css(".victory .earned")) == 2
+  tab.click("Next round")
+  tab.reload()
+  expect tab.texts(css("h2")) == ["Round 2. Table for two"] and pins(tab) == []
+  expect tab.count(css("nav .earned")) == 2
+  expect tab.count(css("nav button:first-child .earned")) == 2
+  tab.click("Round 1")
+  expect pins(tab).size == 6
+}
+
+test "playing again wipes the strip, and keeps the best score" {
+  tab = open_tab("/")
+  shove(tab, 1210ms)
+  shove(tab, 100ms)
+  expect tab.texts(css(".victory h3")) == ["Saved in 1 try"]
+  tab.click("Play again")
+  expect pins(tab) == [] and bands(tab, ".line") == []
+  shove(tab, 100ms)
+  shove(tab, 1210ms)
+  expect tab.texts(css(".victory p")) == ["The widest window is 0.36 s. Your best is 1."]
+}
+
+test "with several tables, each slice is counted once, on its own track" {
+  tab = open_tab("/")
+  tab.click("Round 5")
+  expect tab.texts(css(".height")) == ["135 cm", "115 cm", "70 cm"]
+  expect tab.texts(css(".lane-1 .name")) == ["115 cm table · 18 cm doorstop"]
+  shove(tab, 1250ms)
+  expect tab.texts(css(".result")) == ["1 turn, up", "½ turn, down", "1 turn, up"]
+  expect outcome(tab) == "2 of 3 slices saved. You held for 1.24 s."
+  expect tab.count(css(".lane-1 .stamp-down")) == 1 and tab.count(css(".stamp-up")) == 2
+  expect bands(tab, ".lane-0") == ["up 59+7"]
+  expect bands(tab, ".together") == ["down 59+6", "up 65+1"]
+  expect not tab.is_visible("Next round")
+  shove(tab, 1310ms)
+  expect outcome(tab) == "Every slice saved! You held for 1.30 s."
+}
+
+test "changing rounds drops a wind, and leaves a falling try with its own round" {
+  tab = open_tab("/")
+  tab.click("Round 8")
+  hold_space(tab, 500ms)
+  wait(400ms)
+  tab.click("Round 2")
+  expect tab.count(css(".slice")) == 2
+  tab.key_down("space")
+  tab.click("Round 1")
+  tab.key_up("space")
+  wait(5s)
+  for (round, count) in [(1, 0), (2, 0), (8, 1)] {
+    tab.click("Round {round}")
+    expect pins(tab).size == count
+  }
+}
+
+test "each set round can be won on the page" {
+  tab = open_tab("/")
+  tab.set_frame_rate(4)
+  for i, time in [1250ms, 2070ms, 790ms, 1910ms, 1370ms, 2270ms, 830ms, 1990ms] {
+    tab.click("Round {i + 1}")
+    shove(tab, time)
+  }
+
+  expect tab.count(css("nav .earned")) == 24
+}
