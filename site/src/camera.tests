@@ -8,7 +8,8 @@ expect shows_butter(level) and not shows_butter(Pose { ..level, angle: pi })
 expect slice_transform(level, 10.0, 1.0) == "matrix(10.00,0.00,-6.00,4.80,50.00,-21.00)"
 
 test "every slice comes to rest in view, showing the face that it's counted by" {
-  round = course.open(each(1..=course.set_rounds))
+  set_time_limit(120s)
+  round = course.open(each(1..=course.last_round))
   seen = frame(round.setup)
   for lane, station in round.setup.stations {
     margin = F64(station.bread.length_cm) * 0.8

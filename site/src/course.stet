@@ -1,6 +1,7 @@
 // The rounds in the order that they're played. These are only proposals, for `offer` to judge.
 import ./round { Round, Setup, offer }
 import ./pusher { Preload }
+import ./specials
 import ./station { Bread, Height, Station }
 
 data Plan { title: Text, remark: Text, setup: Setup }
@@ -57,12 +58,23 @@ const plans: List<Plan> = [
 
 pub const set_rounds = 8
 
-pub type RoundNumber = Int where 1 <= it <= set_rounds
+// The specials stop here, so that a test can open every one.
+pub const last_round = 100
 
-pub fn title(number: RoundNumber) -> Text { plans[number - 1].title }
+pub type RoundNumber = Int where 1 <= it <= last_round
 
-pub fn remark(number: RoundNumber) -> Text { plans[number - 1].remark }
+pub fn title(number: RoundNumber) -> Text { plans.get(number - 1)?.title else "Chef’s special" }
+
+pub fn remark(number: RoundNumber) -> Text {
+  plans.get(number - 1)?.remark else "The chef made this one up, and trial runs say it can be done."
+}
 
 pub fn open(number: RoundNumber) -> Round {
-  offer(plans[number - 1].setup) else panic("a set round failed its trial runs")
+  found = if number <= set_rounds {
+    offer(plans[number - 1].setup)
+  } else {
+    specials.invent(number)
+  }
+
+  found else panic("a round failed its trial runs")
 }

@@ -9,6 +9,7 @@ test "the set rounds pass their trials, with windows all along the strip" {
 }
 
 test "no round is won by a tap, or by just holding on" {
-  round = open(each(1..=set_rounds))
+  set_time_limit(120s)
+  round = open(each(1..=last_round))
   expect not round.is_won_by(0) and not round.is_won_by(full_wind)
 }

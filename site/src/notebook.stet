@@ -1,6 +1,6 @@
 // What's saved of a player's work. It has just the holds, since their landings follow from them.
 import json { Json }
-import ./course { RoundNumber }
+import ./course { RoundNumber, last_round, set_rounds }
 import ./pusher { Hold }
 
 pub data Entry { tries: List<Hold> = [], fewest_tries: Int? = none }
@@ -13,6 +13,14 @@ pub Notebook is Json
 pub fn Notebook.entry(self, number: Int) -> Entry { @entries.get(number) else Entry {} }
 
 pub fn Notebook.has_won(self, number: Int) -> Bool { @entry(number).fewest_tries is not none }
+
+pub fn Notebook.next_special(self) -> RoundNumber {
+  for number in set_rounds + 1..=last_round {
+    if not @has_won(number) { return number }
+  }
+
+  set_rounds + 1
+}
 
 pub fn Notebook.record(edit self, number: Int, hold: Hold, is_win: Bool) {
   claim @entry(number).tries == old @entry(number).tries + [hold]

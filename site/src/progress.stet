@@ -7,6 +7,15 @@ import ./pusher { as_seconds }
 pub view RoundPicker() {
   <nav aria-label="Rounds">
     for number in 1..=set_rounds { <RoundButton number={number}/> }
+    <button
+      class="plain"
+      aria-label="Chef’s specials"
+      aria-current={if game.number > set_rounds { "step" } else { "false" }}
+      title="Chef’s specials"
+      on.click={game.go_to(game.notes.next_special())}
+    >
+      <Icon name={icons.chef_hat}/>
+    </button>
   </nav>
 }
 

@@ -76,3 +76,14 @@ test "each set round can be won on the page" {
 
   expect tab.count(css("nav .earned")) == 24
 }
+
+test "the chef's hat opens the first special that hasn't been won" {
+  tab = open_tab("/")
+  tab.click("Chef’s specials")
+  expect tab.texts(css("h2")) == ["Round 9. Chef’s special"]
+  shove(tab, 20ms * course.open(9).window.first + 10ms)
+  expect tab.texts(css(".victory h3")) == ["Saved in 1 try"]
+  tab.click("Round 1")
+  tab.click("Chef’s specials")
+  expect tab.texts(css("h2")) == ["Round 10. Chef’s special"]
+}

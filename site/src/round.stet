@@ -6,7 +6,7 @@ import ./station { Station }
 // Someone who watches the needle can let go within about 60 ms of a mark, once they've had time
 // to see it moving.
 const narrowest_window = 120 / notch_ms
-const earliest_window = 300 / notch_ms
+pub const earliest_window = 300 / notch_ms
 
 pub data Setup { preload: Preload, stations: List<Station> }
 
