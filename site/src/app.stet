@@ -4,6 +4,7 @@ import ./game
 import ./notebook { tries_for_three_pats, tries_for_two_pats }
 import ./progress { Briefing, RoundPicker, Victory }
 import ./scene { Scene }
+import ./sound { SoundButton }
 import ./toast { Side }
 
 view Page() {
@@ -18,6 +19,7 @@ view Page() {
         "Butter Side Up"
       </h1>
       <RoundPicker/>
+      <SoundButton/>
     </header>
     <div class="stage">
       <Scene/>

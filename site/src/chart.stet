@@ -49,8 +49,7 @@ view TableTrack(lane: Int, station: Station, row: Row) {
       <span class="name">
         <b>"{station.height_cm} cm table"</b>" · {wording.slice(station.bread)}"
       </span>
-      if still.is_at_rest and game.needle is some(hold) {
-        landing = game.round.landings(hold)[lane]
+      if game.landed[lane] is some(landing) {
         <span class="result result-{landing.face().name}">
           "{wording.turns(landing)}, {landing.face().name}"
         </span>

@@ -1,6 +1,7 @@
 // The state of play, and the things that a player can do to it.
 import storage
 import ./course { RoundNumber }
+import ./fall { Landing }
 import ./notebook { Notebook }
 import ./pusher { Hold, hold_after }
 import ./replay { Replay, Still }
@@ -44,6 +45,12 @@ pub live stills: List<Still> = if @shown is some(shown) {
 } else {
   @round.setup.stations.map(station => replay.waiting(station, @needle else 0))
 }
+
+// For each table, how its slice lies, once it's at rest.
+pub live landed: List<Landing?> = List.filled_by(@stills.size, lane => {
+  hold = try @needle
+  if @stills[lane].is_at_rest { some(@round.landings(hold)[lane]) } else { none }
+})
 
 // A press cuts short any replay, so that nobody has to wait to try again.
 pub fn press(grip: Grip, now_ms: F64) {

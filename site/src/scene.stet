@@ -22,13 +22,8 @@ pub view Scene() {
     <Room frame={@frame} lanes={@stations.size}/>
     <Gauge frame={@frame} stations={@stations} hold={game.needle else 0}/>
     for lane, still in reverse game.stills key lane {
-      face = game.needle.map(hold => game.round.landings(hold)[lane].face())
       <g class="lane-{lane}" transform="translate({camera.written(camera.lane_origin(lane))})">
-        <Lane
-          station={@stations[lane]}
-          still={still}
-          resting={if still.is_at_rest { face } else { none }}
-        />
+        <Lane station={@stations[lane]} still={still} resting={game.landed[lane]?.face()}/>
       </g>
     }
   </svg>
