@@ -1,5 +1,5 @@
 import ./chart { Chart }
-import ./controls { Outcome, WindButton }
+import ./controls { Dial, Outcome, WindButton }
 import ./game
 import ./notebook { tries_for_three_pats, tries_for_two_pats }
 import ./progress { Briefing, RoundPicker, Victory }
@@ -31,6 +31,7 @@ view Page() {
       if game.number == 1 { <Method/> }
       <Outcome/>
       <WindButton/>
+      <Dial/>
     </section>
   </main>
 }

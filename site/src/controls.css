@@ -24,6 +24,11 @@
 .outcome { margin-top: auto; color: var(--faint-ink); line-height: 1.75rem; text-align: center }
 .outcome strong { color: var(--ink); font-size: 1.15rem; line-height: 1 }
 
+.dial { margin: 0; padding: 0; border: 0 }
+.dial summary { width: fit-content; margin: auto; padding: 0; color: var(--faint-ink); font-size: .8rem; font-weight: 400 }
+.dial input { flex: 1 }
+.dial button { font-variant-numeric: tabular-nums }
+
 @media (hover: none) {
   .keys { display: none }
 }

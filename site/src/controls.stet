@@ -1,6 +1,6 @@
 // The button that winds the pusher, and the line that says what came of it.
 import ./game
-import ./pusher { as_seconds, full_wind }
+import ./pusher { Hold, as_seconds, full_wind }
 import ./round { tally }
 import ./wording
 
@@ -47,6 +47,26 @@ pub view WindButton() {
       }
     </span>
   </button>
+}
+
+// This is for anyone who can't time a press, or can't see the needle.
+pub view Dial() {
+  var hold: Hold = 25
+
+  <details class="dial">
+    <summary>"Hard to hold a button? Use the dial"</summary>
+    <div class="row">
+      <input
+        type="range"
+        aria-label="Hold"
+        aria-valuetext={as_seconds(@hold)}
+        min="0"
+        max={full_wind}
+        value={edit @hold}
+      />
+      <button on.click={game.shove(@hold)}>"Shove at {as_seconds(@hold)}"</button>
+    </div>
+  </details>
 }
 
 pub view Outcome() {

@@ -99,3 +99,15 @@ test "a new wind needn't wait for the last fall" {
   shove(tab, 1310ms)
   expect outcome(tab) == "Butter side up! You held for 1.30 s."
 }
+
+test "the dial gives the same shove as a hold of that length" {
+  tab = open_tab("/")
+  shove(tab, 1610ms)
+  place = tab.attribute(css(".scene .top"), "transform")
+  tab.click(css("summary"))
+  tab.type("Hold", "80")
+  tab.click("Shove at 1.60 s")
+  expect outcome(tab) == "Watch the butter…"
+  wait(5s)
+  expect tab.attribute(css(".scene .top"), "transform") == place
+}

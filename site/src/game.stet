@@ -94,7 +94,7 @@ fn set_tables() {
   @elapsed_ms = 0.0
 }
 
-fn shove(hold: Hold) {
+pub fn shove(hold: Hold) {
   set_tables()
   (current, is_win) = (@number, @round.is_won_by(hold))
   @before_shove = @saved.value
