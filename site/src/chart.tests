@@ -1,10 +1,10 @@
-import test_tabs { css, open_tab, wait }
-import ./player { bands, hold_space, pins, shove }
+import test_tabs { css, wait }
+import ./player { bands, hold_space, open_muted, pins, shove }
 
 with test_tabs
 
 test "the strip records each try at its hold, and reveals what's around it" {
-  tab = open_tab("/")
+  tab = open_muted()
   expect tab.name_of(css(".track")) == "Nothing is known yet."
   for time in [210ms, 810ms, 1490ms] { shove(tab, time) }
   expect pins(tab) == ["1", "2", "3"]
@@ -18,7 +18,7 @@ test "the strip records each try at its hold, and reveals what's around it" {
 }
 
 test "the strip gives nothing away until the slice has landed" {
-  tab = open_tab("/")
+  tab = open_muted()
   hold_space(tab, 1210ms)
   wait(500ms)
   expect pins(tab) == [] and bands(tab, ".line") == [] and tab.count(css(".result")) == 0
@@ -29,7 +29,7 @@ test "the strip gives nothing away until the slice has landed" {
 }
 
 test "a try counts once, even if a new wind or a reload cuts its fall short" {
-  tab = open_tab("/")
+  tab = open_muted()
   hold_space(tab, 210ms)
   hold_space(tab, 410ms)
   expect pins(tab) == ["1"]
@@ -39,7 +39,7 @@ test "a try counts once, even if a new wind or a reload cuts its fall short" {
 }
 
 test "two tabs that shove at once keep both tries" {
-  tabs = [open_tab("/"), open_tab("/")]
+  tabs = [open_muted(), open_muted()]
   for tab in tabs { tab.key_down("space") }
   wait(410ms)
   for tab in tabs { tab.key_up("space") }
@@ -48,7 +48,7 @@ test "two tabs that shove at once keep both tries" {
 }
 
 test "the strip still works if nothing can be saved" {
-  tab = open_tab("/")
+  tab = open_muted()
   tab.set_storage_full(true)
   shove(tab, 210ms)
   shove(tab, 410ms)
@@ -56,7 +56,7 @@ test "the strip still works if nothing can be saved" {
 }
 
 test "a saved hold that's out of range starts a new notebook" {
-  tab = open_tab("/")
+  tab = open_muted()
   tab.store(:local, "notebook", `{"entries":[[1,{"tries":[5]}]]}`)
   expect pins(tab) == ["1"]
   tab.store(:local, "notebook", `{"entries":[[1,{"tries":[500]}]]}`)

@@ -1,12 +1,12 @@
-import test_tabs { css, open_tab, wait }
-import ./player { hold_space, outcome, shove }
+import test_tabs { css, wait }
+import ./player { hold_space, open_muted, outcome, shove }
 
 with test_tabs
 
 const prompt = "Find a hold that lands every slice butter side up."
 
 test "holding Space winds the pusher, and letting go shoves" {
-  tab = open_tab("/")
+  tab = open_muted()
   expect outcome(tab) == prompt
   tab.key_down("space")
   wait(518ms)
@@ -21,7 +21,7 @@ test "holding Space winds the pusher, and letting go shoves" {
 }
 
 test "the pointer can be let go outside the button" {
-  tab = open_tab("/")
+  tab = open_muted()
   tab.hover("Hold to wind")
   tab.pointer_down()
   wait(1210ms)
@@ -34,7 +34,7 @@ test "the pointer can be let go outside the button" {
 }
 
 test "the same hold leaves the slice in the same place, at any frame rate" {
-  tab = open_tab("/")
+  tab = open_muted()
   shove(tab, 710ms)
   place = tab.attribute(css(".scene .top"), "transform")
   shove(tab, 2s)
@@ -45,7 +45,7 @@ test "the same hold leaves the slice in the same place, at any frame rate" {
 }
 
 test "the pusher waits at full wind" {
-  tab = open_tab("/")
+  tab = open_muted()
   tab.focus("Hold to wind")
   tab.key_down("enter")
   wait(6s)
@@ -56,7 +56,7 @@ test "the pusher waits at full wind" {
 }
 
 test "Escape, or leaving the tab, unwinds without a shove" {
-  tab = open_tab("/")
+  tab = open_muted()
   tab.key_down("space")
   wait(500ms)
   if each(true, false) {
@@ -73,7 +73,7 @@ test "Escape, or leaving the tab, unwinds without a shove" {
 }
 
 test "an interrupted touch isn't a shove" {
-  tab = open_tab("/")
+  tab = open_muted()
   tab.finger_down("Hold to wind", 40.0, 30.0)
   wait(500ms)
   tab.cancel_touch()
@@ -82,7 +82,7 @@ test "an interrupted touch isn't a shove" {
 }
 
 test "a click while Space is held neither restarts the wind nor ends it" {
-  tab = open_tab("/")
+  tab = open_muted()
   tab.key_down("space")
   wait(400ms)
   tab.click("Hold to wind")
@@ -93,7 +93,7 @@ test "a click while Space is held neither restarts the wind nor ends it" {
 }
 
 test "a new wind needn't wait for the last fall" {
-  tab = open_tab("/")
+  tab = open_muted()
   hold_space(tab, 310ms)
   wait(900ms)
   shove(tab, 1310ms)
@@ -101,7 +101,7 @@ test "a new wind needn't wait for the last fall" {
 }
 
 test "the dial gives the same shove as a hold of that length" {
-  tab = open_tab("/")
+  tab = open_muted()
   shove(tab, 1610ms)
   place = tab.attribute(css(".scene .top"), "transform")
   tab.click(css("summary"))

@@ -1,5 +1,13 @@
 // What the page tests do as a player.
-import test_tabs { BrowserTab, css, wait }
+import test_tabs { BrowserTab, css, open_blank_tab, wait }
+
+// Sound needs a real browser, so most tests mute it and run in the quicker simulated one.
+pub fn open_muted() -> BrowserTab {
+  tab = open_blank_tab()
+  tab.store(:local, "sound", "false")
+  tab.visit("/")
+  tab
+}
 
 pub fn hold_space(tab: BrowserTab, time: Duration) {
   tab.key_down("space")

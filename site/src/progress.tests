@@ -1,10 +1,10 @@
-import test_tabs { css, open_tab, wait }
-import ./player { bands, hold_space, outcome, pins, shove }
+import test_tabs { css, wait }
+import ./player { bands, hold_space, open_muted, outcome, pins, shove }
 
 with test_tabs
 
 test "a win is scored, leads to the next round, and outlasts a reload" {
-  tab = open_tab("/")
+  tab = open_muted()
   for _ in 0..5 { hold_space(tab, 100ms) }
   wait(5s)
   expect not tab.is_visible("Next round")
@@ -22,7 +22,7 @@ test "a win is scored, leads to the next round, and outlasts a reload" {
 }
 
 test "playing again wipes the strip, and keeps the best score" {
-  tab = open_tab("/")
+  tab = open_muted()
   shove(tab, 1210ms)
   shove(tab, 100ms)
   expect tab.texts(css(".victory h3")) == ["Saved in 1 try"]
@@ -34,7 +34,7 @@ test "playing again wipes the strip, and keeps the best score" {
 }
 
 test "with several tables, each slice is counted once, on its own track" {
-  tab = open_tab("/")
+  tab = open_muted()
   tab.click("Round 5")
   expect tab.texts(css(".height")) == ["135 cm", "115 cm", "70 cm"]
   expect tab.texts(css(".lane-1 .name")) == ["115 cm table · 18 cm doorstop"]
@@ -50,7 +50,7 @@ test "with several tables, each slice is counted once, on its own track" {
 }
 
 test "changing rounds drops a wind, and leaves a falling try with its own round" {
-  tab = open_tab("/")
+  tab = open_muted()
   tab.click("Round 8")
   hold_space(tab, 500ms)
   wait(400ms)
@@ -67,7 +67,7 @@ test "changing rounds drops a wind, and leaves a falling try with its own round"
 }
 
 test "each set round can be won on the page" {
-  tab = open_tab("/")
+  tab = open_muted()
   tab.set_frame_rate(4)
   for i, time in [1250ms, 2070ms, 790ms, 1910ms, 1370ms, 2270ms, 830ms, 1990ms] {
     tab.click("Round {i + 1}")
@@ -78,7 +78,7 @@ test "each set round can be won on the page" {
 }
 
 test "the chef's hat opens the first special that hasn't been won" {
-  tab = open_tab("/")
+  tab = open_muted()
   tab.click("Chef’s specials")
   expect tab.texts(css("h2")) == ["Round 9. Chef’s special"]
   shove(tab, 20ms * course.open(9).window.first + 10ms)
