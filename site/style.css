@@ -50,7 +50,7 @@ h1 svg { width: 1.3em; rotate: -10deg }
 
 /* On a phone, everything is in one column, and the button stays under the thumb. */
 @media (max-width: 50rem) {
-  main { grid-template: auto minmax(15rem, 1fr) auto / minmax(0, 1fr); gap: .5rem; padding: .5rem .7rem }
+  main { grid-template: auto minmax(max(13rem, 32dvh), 1fr) auto / minmax(0, 1fr); gap: .5rem; padding: .5rem .7rem }
   main > header nav { order: 1; width: 100% }
   h1 { font-size: 1.4rem }
   .desk { gap: .35rem }

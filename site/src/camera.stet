@@ -17,14 +17,14 @@ pub data Frame { left: F64, top: F64, right: F64, bottom: F64 }
 
 pub fn Frame.view_box(self) -> Text { "{@left} {@top} {@right - @left} {@bottom - @top}" }
 
-// The part of the room that holds every table, and wherever its slice could land.
+// The part of the room that holds every table, wherever its slice could land, and the window.
 pub fn frame(setup: Setup) -> Frame {
   var top = -100.0, right = 60.0
   for lane, station in setup.stations {
     origin = lane_origin(lane)
     throw_cm = 75.0 * speed(setup.preload + full_wind) * station.height().sqrt()
     top = min(top, origin.y - F64(station.height_cm) - 24.0)
-    right = max(right, origin.x + throw_cm + 24.0)
+    right = max(right, origin.x + max(throw_cm + 24.0, -top * 0.42))
   }
 
   Frame { left: -76.0, top: top.floor(), right: right.ceil(), bottom: 18.0 }

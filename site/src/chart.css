@@ -71,3 +71,7 @@ rect.down { fill: var(--burnt) }
   .line p { font-size: .75rem }
   .together { --track: 1.4rem }
 }
+
+@media (max-width: 50rem) {
+  .chart:has(.together) + .legend { display: none }
+}

@@ -28,7 +28,7 @@ pub view Chart() {
     }
     <Ruler/>
     <div class="sweep">
-      if game.needle is some(hold) { <div class="needle" style.left="{percent(hold)}%"></div> }
+      <div class="needle" style.left="{percent(game.needle else 0)}%"></div>
     </div>
   </section>
   <ul class="legend">

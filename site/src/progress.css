@@ -53,5 +53,9 @@ p { color: var(--faint-ink) }
 @media (max-width: 50rem) {
   nav button { height: 2.3rem }
   h2, .victory h3 { font-size: 1.1rem }
-  p { font-size: .8rem }
+  .briefing p, .victory p { display: none }
+  .victory { inset: .4rem .4rem auto; flex-wrap: nowrap; gap: 0; padding: .3rem .5rem }
+  .victory h3 { display: grid; gap: .1rem; font-size: .95rem }
+  .victory .pats { font-size: 1.5rem }
+  .victory button { padding-inline: .5rem; font-size: .8rem }
 }

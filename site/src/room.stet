@@ -31,6 +31,14 @@ pub view Room(frame: Frame, lanes: Int) {
   <g transform="translate({frame.right - 6.0} {frame.top + 8.0}) scale({-frame.top / 115.0})">
     <MorningWindow/>
   </g>
+  <g transform="translate({(frame.left + frame.right) / 2.0} {frame.top - 9.0})"><Lamp/></g>
+}
+
+// This hangs above the frame, where a tall box would otherwise show bare wall.
+view Lamp() {
+  <path d="M0-400V-10" stroke="#3d4c52" stroke-width=".7"/>
+  <circle r="3.4" fill="#fff6c4"/>
+  <path d="M-13 0a13 11 0 0 1 26 0z" fill="#c8372d"/>
 }
 
 // The origin is its top right corner. The sun is a fried egg.

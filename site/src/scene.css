@@ -6,3 +6,18 @@
 .stamp-down { fill: var(--jam) }
 
 @keyframes pop { from { scale: 0 } }
+
+.confetti {
+  position: absolute;
+  top: -5%;
+  width: 1.1rem;
+  height: .8rem;
+  border-radius: 3px;
+  background: var(--butter);
+  box-shadow: inset 0 -3px #e0a500;
+  animation: tumble 1.5s ease-in;
+}
+
+.confetti:nth-of-type(3n) { scale: .7; animation-duration: 2s }
+
+@keyframes tumble { to { top: 105%; rotate: 1.5turn } }

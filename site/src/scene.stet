@@ -27,6 +27,18 @@ pub view Scene() {
       </g>
     }
   </svg>
+  if game.finished is some(hold) and game.round.is_won_by(hold) { <Confetti/> }
+}
+
+// The multipliers only scatter the pats.
+view Confetti() {
+  for pat in 0..36 {
+    <i
+      class="confetti"
+      style.left="{pat * 37 % 100}%"
+      style.animation-delay="{pat * 173 % 900}ms"
+    ></i>
+  }
 }
 
 view Lane(station: Station, still: Still, resting: Face?) {
