@@ -27,7 +27,7 @@ h1, h2, h3, p { margin: 0 }
 
 main {
   display: grid;
-  grid-template: auto minmax(34rem, 1fr) / minmax(0, 1fr) minmax(26rem, 42%);
+  grid-template: auto 1fr / minmax(0, 1fr);
   gap: .9rem 1.5rem;
   max-width: 100rem;
   min-height: 100dvh;
@@ -35,10 +35,18 @@ main {
   padding: 1rem 1.5rem 1.25rem;
 }
 
-main > header { display: flex; flex-wrap: wrap; grid-column: 1 / -1; align-items: center; gap: .4rem .8rem }
+main > header { display: flex; flex-wrap: wrap; align-items: center; gap: .4rem .8rem }
 
 h1 { display: flex; align-items: center; gap: .3em; margin-right: auto; font-size: 2.1rem; font-weight: 700 }
 h1 svg { width: 1.3em; rotate: -10deg }
+
+.laboratory {
+  display: grid;
+  grid-template: minmax(34rem, 1fr) / minmax(0, 1fr) minmax(26rem, 42%);
+  gap: inherit;
+  margin: 0;
+  padding: 0;
+}
 
 .stage { position: relative; overflow: hidden; border: 3px solid var(--ink); border-radius: 20px }
 
@@ -50,8 +58,9 @@ h1 svg { width: 1.3em; rotate: -10deg }
 
 /* On a phone, everything is in one column, and the button stays under the thumb. */
 @media (max-width: 50rem) {
-  main { grid-template: auto minmax(max(13rem, 32dvh), 1fr) auto / minmax(0, 1fr); gap: .5rem; padding: .5rem .7rem }
-  main > header nav { order: 1; width: 100% }
+  .laboratory { grid-template: minmax(max(13rem, 32dvh), 1fr) auto / minmax(0, 1fr) }
+  main { gap: .5rem; padding: .5rem .7rem }
+  .rounds { order: 1; width: 100% }
   h1 { font-size: 1.4rem }
   .desk { gap: .35rem }
   .method { order: 1; font-size: .85rem }

@@ -1,3 +1,5 @@
+import widgets/tabs
+import widgets/tooltips { Tooltips }
 import ./chart { Chart }
 import ./controls { Dial, Outcome, WindButton }
 import ./game
@@ -21,18 +23,21 @@ view Page() {
       <RoundPicker/>
       <SoundButton/>
     </header>
-    <div class="stage">
-      <Scene/>
-      if not game.is_winding and not game.is_falling { <Victory/> }
-    </div>
-    <section class="desk">
-      <Briefing/>
-      <Chart/>
-      if game.number == 1 { <Method/> }
-      <Outcome/>
-      <WindButton/>
-      <Dial/>
-    </section>
+    <tabs.Panel id="rounds" class="laboratory">
+      <div class="stage">
+        <Scene/>
+        if not game.is_winding and not game.is_falling { <Victory/> }
+      </div>
+      <section class="desk">
+        <Briefing/>
+        <Chart/>
+        if game.number == 1 { <Method/> }
+        <Outcome/>
+        <WindButton/>
+        <Dial/>
+      </section>
+    </tabs.Panel>
+    <Tooltips/>
   </main>
 }
 

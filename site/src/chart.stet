@@ -81,7 +81,7 @@ view Ruler() {
         class="pin"
         class.won={game.round.is_won_by(hold)}
         style.left="{percent(hold)}%"
-        title="Try {i + 1}: {as_seconds(hold)}"
+        data-tip="Try {i + 1}: {as_seconds(hold)}"
       >
         "{i + 1}"
       </span>

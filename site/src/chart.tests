@@ -8,7 +8,7 @@ test "the strip records each try at its hold, and reveals what's around it" {
   expect tab.name_of(css(".track")) == "Nothing is known yet."
   for time in [210ms, 810ms, 1490ms] { shove(tab, time) }
   expect pins(tab) == ["1", "2", "3"]
-  expect tab.attribute(css(".pin", text: "2"), "title") == "Try 2: 0.80 s"
+  expect tab.attribute(css(".pin", text: "2"), "data-tip") == "Try 2: 0.80 s"
   expect tab.attribute(css(".pin", text: "2"), "style")?.contains("33.47%") == true
   expect tab.attribute(css(".needle"), "style")?.contains("61.57%") == true
   expect bands(tab, ".line") == ["down 7+37", "up 71+2", "down 73+5"]

@@ -9,6 +9,10 @@ pub fn open_muted() -> BrowserTab {
   tab
 }
 
+pub fn choose_round(tab: BrowserTab, number: Int) {
+  tab.click(css("[role=tab]:nth-child({number})"))
+}
+
 pub fn hold_space(tab: BrowserTab, time: Duration) {
   tab.key_down("space")
   wait(time)

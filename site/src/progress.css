@@ -1,11 +1,8 @@
-nav { display: flex; gap: .3rem }
+.rounds { display: flex; gap: .3rem; margin: 0; padding: 0; overflow: visible; border: 0; box-shadow: none }
+.label { display: grid; place-items: center; align-content: center; gap: 2px; width: 100%; height: 100% }
 
-nav button {
-  display: grid;
-  flex: 1;
-  place-items: center;
-  align-content: center;
-  gap: 2px;
+.rounds :global(button) {
+  flex: auto;
   width: 2.7rem;
   min-width: 0;
   height: 2.7rem;
@@ -13,12 +10,14 @@ nav button {
   border: 2px solid var(--rule);
   border-radius: 14px 14px 7px 7px;
   background: #fffdf6;
+  box-shadow: none;
+  color: var(--ink);
   font-weight: 700;
   line-height: 1.1;
 }
 
-nav button:hover { border-color: var(--ink) }
-nav button[aria-current=step] { border-color: var(--ink); background: var(--ink); color: white }
+.rounds :global(button:hover) { border-color: var(--ink) }
+.rounds :global([aria-selected=true]) { border-color: var(--ink); background: var(--ink); color: white }
 
 .pats { display: inline-flex; gap: .14em }
 .pats i { width: .5em; height: .4em; border-radius: .1em; background: #a08c6a44 }
@@ -51,7 +50,7 @@ p { color: var(--faint-ink) }
 @keyframes pop-up { from { translate: 0 -130% } }
 
 @media (max-width: 50rem) {
-  nav button { height: 2.3rem }
+  .rounds :global(button) { height: 2.3rem }
   h2, .victory h3 { font-size: 1.1rem }
   .briefing p, .victory p { display: none }
   .victory { inset: .4rem .4rem auto; flex-wrap: nowrap; gap: 0; padding: .3rem .5rem }

@@ -1,35 +1,38 @@
 // Choosing a round, and seeing how it went.
 import icons { Icon }
+import widgets/tabs
 import ./course { RoundNumber, set_rounds }
 import ./game
 import ./pusher { as_seconds }
 
+// The last tab stands for all the specials.
 pub view RoundPicker() {
-  <nav aria-label="Rounds">
-    for number in 1..=set_rounds { <RoundButton number={number}/> }
-    <button
-      class="plain"
-      aria-label="Chef’s specials"
-      aria-current={if game.number > set_rounds { "step" } else { "false" }}
-      title="Chef’s specials"
-      on.click={game.go_to(game.notes.next_special())}
-    >
-      <Icon name={icons.chef_hat}/>
-    </button>
-  </nav>
+  special = if game.number > set_rounds { game.number } else { game.notes.next_special() }
+  numbers: List<RoundNumber> =
+    List.filled_by(set_rounds + 1, i => if i < set_rounds { i + 1 } else { special })
+
+  <tabs.Tabs
+    id="rounds"
+    class="rounds"
+    aria-label="Rounds"
+    items={numbers}
+    selected={game.number}
+    on.select={game.go_to(value)}
+  >
+    view label(number) { <RoundLabel number={number}/> }
+  </tabs.Tabs>
 }
 
-view RoundButton(number: RoundNumber) {
-  <button
-    class="plain"
-    aria-label="Round {number}"
-    aria-current={if number == game.number { "step" } else { "false" }}
-    title={course.title(number)}
-    on.click={game.go_to(number)}
-  >
-    "{number}"
-    <Pats count={game.notes.entry(number).pats()}/>
-  </button>
+view RoundLabel(number: RoundNumber) {
+  <span class="label" data-tip={course.title(number)}>
+    if number <= set_rounds {
+      <span><span class="sr-only">"Round "</span>"{number}"</span>
+      <Pats count={game.notes.entry(number).pats()}/>
+    } else {
+      <Icon name={icons.chef_hat}/>
+      <span class="sr-only">"Chef’s specials"</span>
+    }
+  </span>
 }
 
 view Pats(count: Int) {

@@ -1,5 +1,5 @@
 import test_tabs { css, wait }
-import ./player { bands, hold_space, open_muted, outcome, pins, shove }
+import ./player { bands, choose_round, hold_space, open_muted, outcome, pins, shove }
 
 with test_tabs
 
@@ -15,9 +15,9 @@ test "a win is scored, leads to the next round, and outlasts a reload" {
   tab.click("Next round")
   tab.reload()
   expect tab.texts(css("h2")) == ["Round 2. Table for two"] and pins(tab) == []
-  expect tab.count(css("nav .earned")) == 2
-  expect tab.count(css("nav button:first-child .earned")) == 2
-  tab.click("Round 1")
+  expect tab.count(css(".rounds .earned")) == 2
+  expect tab.count(css(".rounds button:first-child .earned")) == 2
+  choose_round(tab, 1)
   expect pins(tab).size == 6
 }
 
@@ -35,7 +35,7 @@ test "playing again wipes the strip, and keeps the best score" {
 
 test "with several tables, each slice is counted once, on its own track" {
   tab = open_muted()
-  tab.click("Round 5")
+  choose_round(tab, 5)
   expect tab.texts(css(".height")) == ["135 cm", "115 cm", "70 cm"]
   expect tab.texts(css(".lane-1 .name")) == ["115 cm table · 18 cm doorstop"]
   shove(tab, 1250ms)
@@ -51,17 +51,17 @@ test "with several tables, each slice is counted once, on its own track" {
 
 test "changing rounds drops a wind, and leaves a falling try with its own round" {
   tab = open_muted()
-  tab.click("Round 8")
+  choose_round(tab, 8)
   hold_space(tab, 500ms)
   wait(400ms)
-  tab.click("Round 2")
+  choose_round(tab, 2)
   expect tab.count(css(".slice")) == 2
   tab.key_down("space")
-  tab.click("Round 1")
+  choose_round(tab, 1)
   tab.key_up("space")
   wait(5s)
   for (round, count) in [(1, 0), (2, 0), (8, 1)] {
-    tab.click("Round {round}")
+    choose_round(tab, round)
     expect pins(tab).size == count
   }
 }
@@ -70,11 +70,11 @@ test "each set round can be won on the page" {
   tab = open_muted()
   tab.set_frame_rate(4)
   for i, time in [1250ms, 2070ms, 790ms, 1910ms, 1370ms, 2270ms, 830ms, 1990ms] {
-    tab.click("Round {i + 1}")
+    choose_round(tab, i + 1)
     shove(tab, time)
   }
 
-  expect tab.count(css("nav .earned")) == 24
+  expect tab.count(css(".rounds .earned")) == 24
 }
 
 test "the chef's hat opens the first special that hasn't been won" {
@@ -83,7 +83,7 @@ test "the chef's hat opens the first special that hasn't been won" {
   expect tab.texts(css("h2")) == ["Round 9. Chef’s special"]
   shove(tab, 20ms * course.open(9).window.first + 10ms)
   expect tab.texts(css(".victory h3")) == ["Saved in 1 try"]
-  tab.click("Round 1")
+  choose_round(tab, 1)
   tab.click("Chef’s specials")
   expect tab.texts(css("h2")) == ["Round 10. Chef’s special"]
 }

@@ -1,11 +1,11 @@
 import test_tabs { css, wait }
-import ./player { open_muted, shove }
+import ./player { choose_round, open_muted, shove }
 
 with test_tabs
 
 test "each slice is drawn at its own size, on top of its own table" {
   tab = open_muted()
-  tab.click("Round 2")
+  choose_round(tab, 2)
 
   // The first is 12 cm long and 1.4 cm thick, on a 25 cm table. The second is 7, 0.8 and 65.
   expect tab.attribute(css(".lane-0 .top"), "transform")

@@ -1,5 +1,5 @@
 import test_tabs { open_tab }
-import ./player { outcome, pins, shove }
+import ./player { choose_round, outcome, pins, shove }
 
 test "muting lasts, and Space still winds while that button has the focus" with test_tabs {
   tab = open_tab("/")
@@ -12,7 +12,7 @@ test "muting lasts, and Space still winds while that button has the focus" with 
 test "a loss and a win on five tables play through with the sound on" with test_tabs {
   tab = open_tab("/")
   tab.set_frame_rate(10)
-  tab.click("Round 8")
+  choose_round(tab, 8)
   shove(tab, 210ms)
   expect outcome(tab) == "0 of 5 slices saved. You held for 0.20 s."
   shove(tab, 1990ms)
