@@ -37,7 +37,15 @@ main {
 
 main > header { display: flex; flex-wrap: wrap; align-items: center; gap: .4rem .8rem }
 
-h1 { display: flex; align-items: center; gap: .3em; margin-right: auto; font-size: 2.1rem; font-weight: 700 }
+h1 {
+  display: flex;
+  align-items: center;
+  gap: .3em;
+  margin-right: auto;
+  font-size: 2.1rem;
+  font-weight: 700;
+}
+
 h1 svg { width: 1.3em; rotate: -10deg }
 
 .laboratory {
@@ -52,7 +60,15 @@ h1 svg { width: 1.3em; rotate: -10deg }
 
 .desk { display: flex; flex-direction: column; gap: .7rem }
 
-.method { display: grid; gap: .7rem; margin: auto 0; padding: 0 1rem 0 2.2rem; color: var(--faint-ink); font-size: 1rem }
+.method {
+  display: grid;
+  gap: .7rem;
+  margin: auto 0;
+  padding: 0 1rem 0 2.2rem;
+  color: var(--faint-ink);
+  font-size: 1rem;
+}
+
 .method b { color: var(--ink) }
 .method ::marker { color: var(--jam); font-weight: 800 }
 

@@ -14,10 +14,28 @@
 }
 
 .line { display: grid; grid-template-columns: var(--indent) minmax(0, 1fr); row-gap: 2px }
-.line p { display: flex; grid-column: 2; justify-content: space-between; font-size: .85rem; white-space: nowrap }
-.together { --track: clamp(1.6rem, 20dvh / var(--tables), 4rem); padding-top: .3rem; border-top: 2px dotted var(--rule) }
 
-.portrait { grid-row: span 2; align-self: center; width: var(--portrait); border-radius: 25%; background: var(--lane) }
+.line p {
+  display: flex;
+  grid-column: 2;
+  justify-content: space-between;
+  font-size: .85rem;
+  white-space: nowrap;
+}
+
+.together {
+  --track: clamp(1.6rem, 20dvh / var(--tables), 4rem);
+  padding-top: .3rem;
+  border-top: 2px dotted var(--rule);
+}
+
+.portrait {
+  grid-row: span 2;
+  align-self: center;
+  width: var(--portrait);
+  border-radius: 25%;
+  background: var(--lane);
+}
 
 /* The needle passes behind the words. */
 .line p > * { z-index: 1; background: #fffdf6 }
@@ -57,17 +75,45 @@ rect.down { fill: var(--burnt) }
 
 .pin.won { border-color: var(--ink); background: var(--butter); color: var(--ink) }
 
-.sweep { position: absolute; inset: calc(var(--margin) + 1.1rem) var(--margin) 2.3rem calc(var(--margin) + var(--indent)); pointer-events: none }
-.needle { position: absolute; inset-block: 0; width: 3px; translate: -50%; border-radius: 2px; background: var(--jam); box-shadow: 0 0 0 1px white }
+.sweep {
+  position: absolute;
+  inset: calc(var(--margin) + 1.1rem) var(--margin) 2.3rem calc(var(--margin) + var(--indent));
+  pointer-events: none;
+}
 
-.legend { display: flex; justify-content: center; gap: 1.2rem; margin: 0; padding: 0; color: var(--faint-ink); font-size: .8rem }
+.needle {
+  position: absolute;
+  inset-block: 0;
+  width: 3px;
+  translate: -50%;
+  border-radius: 2px;
+  background: var(--jam);
+  box-shadow: 0 0 0 1px white;
+}
+
+.legend {
+  display: flex;
+  justify-content: center;
+  gap: 1.2rem;
+  margin: 0;
+  padding: 0;
+  color: var(--faint-ink);
+  font-size: .8rem;
+}
+
 .legend li { display: flex; align-items: center; gap: .4rem; margin: 0 }
 .legend li::before { content: ""; width: 1.2rem; height: .75rem }
 .legend .up::before { background: var(--butter) }
 .legend .down::before { background: var(--burnt) }
 
 @media (max-width: 50rem), (max-height: 46rem) {
-  .chart { --portrait: 1.7rem; --margin: .5rem; --track: clamp(.7rem, 5dvh / var(--tables), 3rem); gap: .2rem }
+  .chart {
+    --portrait: 1.7rem;
+    --margin: .5rem;
+    --track: clamp(.7rem, 5dvh / var(--tables), 3rem);
+    gap: .2rem;
+  }
+
   .line p { font-size: .75rem }
   .together { --track: 1.4rem }
 }

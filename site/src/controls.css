@@ -18,14 +18,30 @@
 }
 
 .wind.held { translate: 0 6px; background: #a92a22; box-shadow: 0 1px 0 var(--ink) }
-.caption { font-size: 1.6rem; font-weight: 800; font-variant-numeric: tabular-nums; line-height: 1.2 }
+
+.caption {
+  font-size: 1.6rem;
+  font-weight: 800;
+  font-variant-numeric: tabular-nums;
+  line-height: 1.2;
+}
+
 .advice { font-size: .85rem }
 
 .outcome { margin-top: auto; color: var(--faint-ink); line-height: 1.75rem; text-align: center }
 .outcome strong { color: var(--ink); font-size: 1.15rem; line-height: 1 }
 
 .dial { margin: 0; padding: 0; border: 0 }
-.dial summary { width: fit-content; margin: auto; padding: 0; color: var(--faint-ink); font-size: .8rem; font-weight: 400 }
+
+.dial summary {
+  width: fit-content;
+  margin: auto;
+  padding: 0;
+  color: var(--faint-ink);
+  font-size: .8rem;
+  font-weight: 400;
+}
+
 .dial input { flex: 1 }
 .dial button { font-variant-numeric: tabular-nums }
 

@@ -1,5 +1,21 @@
-.rounds { display: flex; gap: .3rem; margin: 0; padding: 0; overflow: visible; border: 0; box-shadow: none }
-.label { display: grid; place-items: center; align-content: center; gap: 2px; width: 100%; height: 100% }
+.rounds {
+  display: flex;
+  gap: .3rem;
+  margin: 0;
+  padding: 0;
+  overflow: visible;
+  border: 0;
+  box-shadow: none;
+}
+
+.label {
+  display: grid;
+  place-items: center;
+  align-content: center;
+  gap: 2px;
+  width: 100%;
+  height: 100%;
+}
 
 .rounds :global(button) {
   flex: auto;
@@ -17,7 +33,12 @@
 }
 
 .rounds :global(button:hover) { border-color: var(--ink) }
-.rounds :global([aria-selected=true]) { border-color: var(--ink); background: var(--ink); color: white }
+
+.rounds :global([aria-selected=true]) {
+  border-color: var(--ink);
+  background: var(--ink);
+  color: white;
+}
 
 .pats { display: inline-flex; gap: .14em }
 .pats i { width: .5em; height: .4em; border-radius: .1em; background: #a08c6a44 }

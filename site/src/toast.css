@@ -8,8 +8,22 @@ path { stroke-linecap: round; stroke-linejoin: round }
 .mouth { fill: none; stroke: #42240f; stroke-width: .055 }
 .eyes { stroke: #42240f; stroke-width: .1 }
 
-.afterimage { fill: #a9682e; fill-opacity: .3; stroke: #8d4c1c; stroke-opacity: .5; stroke-width: .025 }
+.afterimage {
+  fill: #a9682e;
+  fill-opacity: .3;
+  stroke: #8d4c1c;
+  stroke-opacity: .5;
+  stroke-width: .025;
+}
+
 .afterimage.buttered { fill: #ffe14d; fill-opacity: .45 }
 
-.splat { scale: 2.1; fill: #f7d038; stroke: #f7d038; stroke-width: .06; animation: splat .25s ease-out }
+.splat {
+  scale: 2.1;
+  fill: #f7d038;
+  stroke: #f7d038;
+  stroke-width: .06;
+  animation: splat .25s ease-out;
+}
+
 @keyframes splat { from { scale: 1 } }
