@@ -2,9 +2,11 @@
 import test_tabs { BrowserTab, css, open_blank_tab, wait }
 
 // Sound needs a real browser, so most tests mute it and run in the quicker simulated one.
-pub fn open_muted() -> BrowserTab {
+// `notebook` is what an earlier visit saved.
+pub fn open_muted(notebook: Str? = none) -> BrowserTab {
   tab = open_blank_tab()
   tab.store(:local, "sound", "false")
+  if notebook is not none { tab.store(:local, "notebook", notebook) }
   tab.visit("/")
   tab
 }

@@ -87,3 +87,12 @@ test "the chef's hat opens the first special that hasn't been won" {
   tab.click("Chef’s specials")
   expect tab.texts(css("h2")) == ["Round 10. Chef’s special"]
 }
+
+test "a special's saved tries show what they did on the visit that made them" {
+  tab = open_muted(notebook: `{"entries":[[10,{"tries":[20,45],"fewest_tries":2}]],"open_at":10}`)
+  expect tab.texts(css(".name"))
+    == ["135 cm table · 7 cm melba", "100 cm table · 15 cm rye", "60 cm table · 9 cm brioche"]
+  expect tab.texts(css(".pin.won")) == ["2"]
+  expect tab.texts(css(".victory h3")) == ["Saved in 2 tries"]
+  expect bands(tab, ".together") == ["down 0+35", "up 35+2", "down 37+4", "up 41+12", "down 53+68"]
+}
