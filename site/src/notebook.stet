@@ -15,6 +15,12 @@ pub fn Notebook.entry(self, number: Int) -> Entry { @entries.get(number) else En
 pub fn Notebook.has_won(self, number: Int) -> Bool { @entry(number).fewest_tries is not none }
 
 pub fn Notebook.next_special(self) -> RoundNumber {
+  // It's the first special that hasn't been won. Once they all have, it's the first of all.
+  claim result > set_rounds and every number in set_rounds + 1..result { @has_won(number) }
+  claim if @has_won(result) {
+    result == set_rounds + 1 and every number in set_rounds + 1..=last_round { @has_won(number) }
+  }
+
   for number in set_rounds + 1..=last_round {
     if not @has_won(number) { return number }
   }
@@ -26,6 +32,19 @@ pub fn Notebook.record(edit self, number: Int, hold: Hold, is_win: Bool) {
   claim @entry(number).tries == old @entry(number).tries + [hold]
   claim @has_won(number) == (is_win or old @has_won(number))
   claim every other: Int { other == number or @entry(other) == (old self).entry(other) }
+  claim @open_at == old @open_at
+
+  // The best score changes just when a win takes fewer tries than it did, or is the first.
+  spec best = old @entry(number).fewest_tries
+  spec taken = old @entry(number).tries.size + 1
+  claim if is_win and not (best is some(fewest) and fewest <= taken) {
+    @entry(number).fewest_tries == @entry(number).tries.size
+  } else {
+    @entry(number).fewest_tries == best
+  }
+
+  // No try ever costs a player butter that they've earned.
+  claim @entry(number).pats() >= old @entry(number).pats()
 
   edit entry = @entries.get_or_insert(number, Entry {})
   entry.tries.push(hold)
@@ -41,6 +60,9 @@ pub fn Notebook.wipe_strip(edit self, number: Int) {
     @entry(other).fewest_tries == (old self).entry(other).fewest_tries
   }
 
+  claim every other: Int { other == number or @entry(other) == (old self).entry(other) }
+  claim @open_at == old @open_at
+
   if edit @entries.get(number) is some(entry) { entry.tries.clear() }
 }
 
@@ -49,6 +71,11 @@ pub const tries_for_two_pats = 10
 
 // A win earns up to three pats of butter.
 pub fn Entry.pats(self) -> Int {
+  claim 0 <= result <= 3 and (result == 0) == (@fewest_tries is none)
+  claim if @fewest_tries is some(best) {
+    (result == 3) == (best <= 5) and (result >= 2) == (best <= 10)
+  }
+
   tries = @fewest_tries else return 0
   if tries <= tries_for_three_pats { 3 } else if tries <= tries_for_two_pats { 2 } else { 1 }
 }
@@ -60,4 +87,13 @@ test "a round is scored by the try that first won it" {
   var notebook = Notebook {}
   for is_win in [false, false, true, false, true] { notebook.record(1, 40, is_win) }
   expect notebook.entry(1) == Entry { tries: [40, 40, 40, 40, 40], fewest_tries: 3 }
+}
+
+test "the best score is the fewest tries, whichever game it came in" {
+  var notebook = Notebook {}
+  for (taken, best) in [(7, 7), (9, 7), (2, 2), (2, 2), (3, 2), (1, 1)] {
+    for count in 1..=taken { notebook.record(3, 40, count == taken) }
+    notebook.wipe_strip(3)
+    expect notebook.entry(3) == Entry { fewest_tries: best }
+  }
 }

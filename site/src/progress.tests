@@ -33,6 +33,31 @@ test "playing again wipes the strip, and keeps the best score" {
   expect tab.texts(css(".victory p")) == ["The widest window is 0.36 s. Your best is 1."]
 }
 
+test "playing again wipes the open round's strip, and no other" {
+  tab = open_muted()
+  for (round, time) in [(1, 1250ms), (3, 790ms), (2, 2070ms)] {
+    choose_round(tab, round)
+    shove(tab, time)
+  }
+
+  tab.click("Play again")
+  tab.reload()
+  for (round, count) in [(1, 1), (2, 0), (3, 1)] {
+    choose_round(tab, round)
+    expect pins(tab).size == count
+  }
+
+  expect tab.count(css(".rounds .earned")) == 9
+}
+
+test "a better win raises the score" {
+  tab = open_muted(notebook: `{"entries":[[1,{"fewest_tries":11}]]}`)
+  expect tab.count(css(".rounds .earned")) == 1
+  shove(tab, 1210ms)
+  tab.reload()
+  expect tab.count(css(".rounds .earned")) == 3 and tab.count(css(".victory .earned")) == 3
+}
+
 test "with several tables, each slice is counted once, on its own track" {
   tab = open_muted()
   choose_round(tab, 5)
