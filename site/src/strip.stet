@@ -1,7 +1,7 @@
 // What the strip reveals of a round. A try shows the holds just around it, and the whole gap to
 // another try if the slice lands the same way all along it. A win shows everything.
 import ./fall { Face, Landing }
-import ./pusher { Hold, full_wind }
+import ./pusher { Hold, full_wind, notch_ms }
 import ./round { Round }
 
 // How many notches a try reveals on each side.
@@ -27,13 +27,52 @@ pub fn rows(round: Round, tries: [Hold]) -> List<Row> {
     }
   }
 
+  // It shows all that the tries have earned, and no more.
+  claim every i, row in result {
+    every hold in 0..=full_wind {
+      (row.cells[hold] is not none) == is_earned(round, tries, i, hold)
+    }
+  }
+
+  // Nothing is given away before the first try.
+  claim if tries.is_empty() {
+    every row in result {
+      every cell in row.cells { cell is none }
+    }
+  }
+
   is_won = tries.any(hold => round.is_won_by(hold))
   List.filled_by(round.setup.stations.size, i => {
     develop(List.filled_by(full_wind + 1, hold => round.landings(hold)[i]), tries, is_won)
   })
 }
 
+// A hold is earned by a win, by a try within 60 ms of it, or by a try on each side of it, if that
+// lane's slice turns the same amount all the way from one to the other.
+spec fn is_earned(round: Round, tries: [Hold], lane: Int, hold: Hold) -> Bool {
+  require 0 <= lane < round.setup.stations.size
+
+  (any tried in tries { round.is_won_by(tried) })
+    or (any tried in tries { (tried - hold).abs() * notch_ms <= 60 })
+    or any shorter in tries {
+      any longer in tries {
+        shorter <= hold <= longer and every between in shorter..=longer {
+          round.landings(between)[lane] == round.landings(hold)[lane]
+        }
+      }
+    }
+}
+
+pub proof fn another_try_hides_nothing(round: Round, tries: [Hold], more: [Hold]) {
+  require every tried in tries { more.has(tried) }
+  claim every i, row in rows(round, tries) {
+    every hold, cell in row.cells { cell is none or rows(round, more)[i].cells[hold] == cell }
+  }
+}
+
 fn develop(landings: [Landing], tries: [Hold], is_won: Bool) -> Row {
+  proved require landings.size == full_wind + 1
+
   cells: List<Face?> = List.filled_by(landings.size, hold => {
     is_near = tries.any(tried => (tried - hold).abs() <= halo)
     if is_won or is_near or is_bridged(landings, tries, hold) {
@@ -47,6 +86,16 @@ fn develop(landings: [Landing], tries: [Hold], is_won: Bool) -> Row {
 }
 
 fn is_bridged(landings: [Landing], tries: [Hold], hold: Int) -> Bool {
+  proved require landings.size == full_wind + 1
+
+  // If any two tries bridge the hold, the nearest two do.
+  claim result == any shorter in tries {
+    any longer in tries {
+      shorter <= hold <= longer
+        and every between in shorter..=longer { landings[between] == landings[hold] }
+    }
+  }
+
   before = tries.filter(tried => tried <= hold).max() else return false
   after = tries.filter(tried => tried >= hold).min() else return false
   landings[before..=after].all(landing => landing == landings[hold])
@@ -71,8 +120,23 @@ fn verdict(table_rows: [Row], hold: Int) -> Face? {
 }
 
 pub fn Row.bands(self) -> List<Band> {
+  // A band lies only on cells of its own face, and every cell that has a face is under one.
+  claim every band in result { @bears_out(band) }
+  claim every hold, cell in @cells {
+    cell is none or any band in result { band.covers(hold) }
+  }
+
   var bands = List<Band>()
   for hold, cell in @cells {
+    invariant every band in bands { @bears_out(band) }
+    invariant every done in 0..hold {
+      @cells[done] is none or any band in bands { band.covers(done) }
+    }
+
+    invariant if hold > 0 and @cells[hold - 1] is some(previous) {
+      bands.last() is some(band) and band.face == previous and band.first + band.notches == hold
+    }
+
     face = cell else continue
     if hold > 0 and @cells[hold - 1] == face {
       bands[bands.size - 1].notches += 1
@@ -82,4 +146,11 @@ pub fn Row.bands(self) -> List<Band> {
   }
 
   bands
+}
+
+spec fn Band.covers(self, hold: Int) -> Bool { @first <= hold < @first + @notches }
+
+spec fn Row.bears_out(self, band: Band) -> Bool {
+  0 <= band.first < band.first + band.notches <= @cells.size
+    and every hold in band.first..band.first + band.notches { @cells[hold] == band.face }
 }
