@@ -52,6 +52,16 @@ pub live landed: List<Landing?> = List.filled_by(@stills.size, lane => {
   if @stills[lane].is_at_rest { some(@round.landings(hold)[lane]) } else { none }
 })
 
+// The picture and the count are of the same round and hold, and no verdict comes before the last
+// slice is at rest.
+tested claim every lane, still in @stills {
+  if @landed[lane] is some(landing) { landing == fall.lying(still.pose) }
+}
+
+tested claim if @finished is not none {
+  every landing in @landed { landing is not none }
+}
+
 // A press cuts short any replay, so that nobody has to wait to try again.
 pub fn press(grip: Grip, now_ms: F64) {
   if @is_winding { return }

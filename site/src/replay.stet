@@ -3,7 +3,7 @@
 import ./fall
 import ./physics { Pose, overhang, step_seconds }
 import ./pusher { Hold, full_wind, speed }
-import ./round { Setup }
+import ./round { Round, Setup }
 import ./station { Station }
 import ./vector { Vector }
 
@@ -31,7 +31,8 @@ fn on_table(station: Station, travel: F64) -> Still {
   }
 }
 
-data Reel { station: Station, poses: List<Pose> }
+type Reel { station: Station, poses: List<Pose> }
+  claim 0 < @poses.size <= fall.most_steps + 1
 
 pub type Replay { pub readonly hold: Hold, slide_ms: F64, reels: List<Reel> }
 
@@ -62,6 +63,22 @@ pub fn Replay.stills(self, elapsed_ms: F64) -> List<Still> {
   }
 
   @reels.map(reel => on_table(reel.station, travel))
+}
+
+// At any moment, there's a still for each slice, and one that's at rest lies as it's counted.
+pub proof fn rests_as_counted(round: Round, hold: Hold, elapsed_ms: F64) {
+  spec stills = Replay(round.setup, hold).stills(elapsed_ms)
+  claim stills.size == round.landings(hold).size
+  claim every lane, still in stills {
+    if still.is_at_rest { fall.lying(still.pose) == round.landings(hold)[lane] }
+  }
+}
+
+// Once a replay is over, every slice is at rest. A test checks each power's time for the slide.
+pub proof fn ends_at_rest(replay: Replay, elapsed_ms: F64) {
+  require 0.0 <= replay.slide_ms <= 1000.0
+  require replay.duration_ms() <= elapsed_ms <= 1e15
+  claim every still in replay.stills(elapsed_ms) { still.is_at_rest }
 }
 
 fn falling(reel: Reel, falling_ms: F64) -> Still {
