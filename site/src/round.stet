@@ -11,7 +11,7 @@ pub const earliest_window = 300 / notch_ms
 pub data Setup { preload: Preload, stations: List<Station> }
 
 // A run of holds, including both of its ends.
-pub data Stretch { first: Hold, last: Hold }
+pub data Stretch { first: Hold, last: Hold } where first <= last
 
 pub fn Stretch.notches(self) -> Int { @last - @first + 1 }
 
@@ -24,13 +24,21 @@ pub type Round {
 }
   claim @setup.stations.size > 0 and @trials.size == full_wind + 1
   claim every hold in 0..=full_wind { @trials[hold] == shove(@setup, hold) }
-  // The window is at least 120 ms wide, opens after at least 300 ms, and closes before full wind.
-  claim @window.notches() * notch_ms >= 120 and @window.first * notch_ms >= 300
-  claim @window.last < full_wind
-  // Every hold in the window saves every slice.
-  claim every hold in @window.first..=@window.last {
-    every station in @setup.stations { fall.landing(station, @setup.preload + hold).face() == :up }
+  claim is_fair(@setup, @window)
+  claim every other: Stretch {
+    if is_fair(@setup, other) { other.notches() <= @window.notches() }
   }
+
+// The window is at least 120 ms wide, opens after at least 300 ms, and closes before full wind.
+// Every hold in it saves every slice.
+spec fn is_fair(setup: Setup, window: Stretch) -> Bool {
+  (window.last + 1 - window.first) * notch_ms >= 120
+    and window.first * notch_ms >= 300
+    and window.last < full_wind
+    and every hold in window.first..=window.last {
+      every station in setup.stations { fall.landing(station, setup.preload + hold).face() == :up }
+    }
+}
 
 // Every table gets the same shove.
 fn shove(setup: Setup, hold: Hold) -> List<Landing> {
@@ -53,6 +61,13 @@ fn are_all_up(landings: [Landing]) -> Bool { landings.all(landing => landing.fac
 
 // Runs a trial of every hold, and refuses the setup unless a person could save every slice.
 pub fn offer(setup: Setup) -> Round? {
+  claim if result is some(round) { round.setup == setup }
+
+  // No fair setup is refused.
+  claim if result is none and setup.stations.size > 0 {
+    every window: Stretch { not is_fair(setup, window) }
+  }
+
   if setup.stations.is_empty() { return none }
   trials = List.filled_by(full_wind + 1, hold => shove(setup, hold))
   window = try widest_window(trials.map(landings => are_all_up(landings)))
@@ -64,10 +79,20 @@ pub fn offer(setup: Setup) -> Round? {
 fn widest_window(wins: [Bool]) -> Stretch? {
   require wins.size == full_wind + 1
   claim if result is some(window) { is_window(wins, window) }
+  claim every other: Stretch {
+    if is_window(wins, other) { other.notches() <= (result?.notches() else 0) }
+  }
 
   var widest: Stretch? = none
   var first = earliest_window
   for last in earliest_window..full_wind {
+    invariant earliest_window <= first <= last and (first == earliest_window or not wins[first - 1])
+    invariant every other: Stretch {
+      if other.last < last and is_window(wins, other) {
+        other.notches() <= (widest?.notches() else 0)
+      }
+    }
+
     if not wins[last] {
       first = last + 1
     } else if last - first + 1 > (widest?.notches() else 0) {
