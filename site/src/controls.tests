@@ -81,6 +81,39 @@ test "an interrupted touch isn't a shove" {
   expect tab.texts(css(".caption")) == ["Hold to wind"]
 }
 
+test "a right click isn't a shove" {
+  tab = open_muted()
+  tab.right_click("Hold to wind")
+  expect outcome(tab) == prompt
+  expect tab.texts(css(".caption")) == ["Hold to wind"]
+}
+
+test "only the finger that began a wind can end it" {
+  tab = open_muted()
+  tab.finger_down("Hold to wind", 40.0, 30.0)
+  wait(400ms)
+  tab.finger_down("Hold to wind", 90.0, 30.0, finger: 2)
+  tab.finger_up(finger: 2)
+  wait(405ms)
+  tab.finger_up()
+  wait(5s)
+  expect outcome(tab) == "Butter side down. You held for 0.80 s."
+}
+
+test "a millisecond decides a hold at the window's edge, at any frame rate" {
+  tab = open_muted()
+  tab.set_frame_rate(each(1, 60, 144))
+  for (time, expected) in [
+    (1099ms, "Butter side down. You held for 1.08 s."),
+    (1100ms, "Butter side up! You held for 1.10 s."),
+    (1459ms, "Butter side up! You held for 1.44 s."),
+    (1460ms, "Butter side down. You held for 1.46 s."),
+  ] {
+    shove(tab, time)
+    expect outcome(tab) == expected
+  }
+}
+
 test "a click while Space is held neither restarts the wind nor ends it" {
   tab = open_muted()
   tab.key_down("space")
@@ -110,4 +143,10 @@ test "the dial gives the same shove as a hold of that length" {
   expect outcome(tab) == "Watch the butter…"
   wait(5s)
   expect tab.attribute(css(".scene .top"), "transform") == place
+}
+
+test "the dial reaches every hold" {
+  tab = open_muted()
+  tab.click(css("summary"))
+  expect ["min", "max", "step"].map(name => tab.attribute("Hold", name) else "") == ["0", "120", ""]
 }
