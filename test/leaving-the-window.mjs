@@ -1,6 +1,6 @@
 #!/usr/bin/env node
-// A page test can hide a tab, but can't take the focus from a window that stays in view. So this
-// opens the built site in Chromium, and moves the focus away while Space is held.
+// A page test can only hide a tab, which takes its focus too. So this opens the built site in
+// Chromium, and does each of those alone while Space is held.
 import assert from "node:assert/strict"
 import { spawn } from "node:child_process"
 import { once } from "node:events"
@@ -31,11 +31,14 @@ async function play() {
     await expectSoon("Space to wind the pusher", () => shown(".advice") === "Let go to shove")
   }
 
+  const blur = () => document.querySelector("input").focus()
+  const hide = () => game.document.dispatchEvent(new Event("visibilitychange", { bubbles: true }))
+
   await expectSoon("the game to load", () => shown(".caption") === "Hold to wind")
-  for (const time of ["first", "second"]) {
+  for (const leave of [blur, hide, blur]) {
     await wind()
-    document.querySelector("input").focus()
-    await expectSoon(`leaving a ${time} time to unwind`, () => shown(".caption") === "Hold to wind")
+    leave()
+    await expectSoon(`a ${leave.name} to unwind`, () => shown(".caption") === "Hold to wind")
     space("keyup")
   }
 

@@ -11,6 +11,7 @@ test "the strip records each try at its hold, and reveals what's around it" {
   expect tab.attribute(css(".pin", text: "2"), "data-tip") == "Try 2: 0.80 s"
   expect tab.attribute(css(".pin", text: "2"), "style")?.contains("33.47%") == true
   expect tab.attribute(css(".needle"), "style")?.contains("61.57%") == true
+  expect tab.attribute(css(".track path:nth-of-type(2)"), "d") == "M40.5 0v1"
   expect bands(tab, ".line") == ["down 7+37", "up 71+2", "down 73+5"]
   expect tab.name_of(css(".track")).starts_with("Butter down from 0.14 s to 0.86 s. Butter up")
   expect tab.texts(css(".result")) == ["½ turn, down"]

@@ -81,6 +81,17 @@ test "an interrupted touch isn't a shove" {
   expect tab.texts(css(".caption")) == ["Hold to wind"]
 }
 
+test "an interrupted touch leaves a wind by Space alone" {
+  tab = open_muted()
+  tab.key_down("space")
+  tab.finger_down("Hold to wind", 40.0, 30.0)
+  tab.cancel_touch()
+  wait(805ms)
+  tab.key_up("space")
+  wait(5s)
+  expect outcome(tab) == "Butter side down. You held for 0.80 s."
+}
+
 test "a right click isn't a shove" {
   tab = open_muted()
   tab.right_click("Hold to wind")

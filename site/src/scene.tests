@@ -32,3 +32,18 @@ test "the portrait shows the face that's on top, and only a win is celebrated" {
   shove(tab, 1210ms)
   expect parts.map(part => tab.count(css(part)) > 0) == [false, true, true]
 }
+
+test "each lane draws its own slice with the face that it's counted by" {
+  tab = open_muted()
+  choose_round(tab, 5)
+  shove(tab, 1250ms)
+  for lane, is_saved in [true, false, true] {
+    for part in [".top .butter", ".portrait .butter", ".stamp-up", ".result-up"] {
+      expect tab.count(css(".lane-{lane} {part}")) == if is_saved { 1 } else { 0 }
+    }
+
+    for part in [".top .scorch", ".portrait .scorch", ".stamp-down", ".result-down", ".splat"] {
+      expect tab.count(css(".lane-{lane} {part}")) == if is_saved { 0 } else { 1 }
+    }
+  }
+}
