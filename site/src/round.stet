@@ -86,7 +86,10 @@ fn widest_window(wins: [Bool]) -> Stretch? {
   var widest: Stretch? = none
   var first = earliest_window
   for last in earliest_window..full_wind {
+    // The current run of wins begins at `first`.
     invariant earliest_window <= first <= last and (first == earliest_window or not wins[first - 1])
+
+    // No window so far is wider than `widest`.
     invariant every other: Stretch {
       if other.last < last and is_window(wins, other) {
         other.notches() <= (widest?.notches() else 0)

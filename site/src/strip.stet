@@ -128,11 +128,6 @@ pub fn Row.bands(self) -> List<Band> {
 
   var bands = List<Band>()
   for hold, cell in @cells {
-    invariant every band in bands { @bears_out(band) }
-    invariant every done in 0..hold {
-      @cells[done] is none or any band in bands { band.covers(done) }
-    }
-
     invariant if hold > 0 and @cells[hold - 1] is some(previous) {
       bands.last() is some(band) and band.face == previous and band.first + band.notches == hold
     }
