@@ -1,5 +1,5 @@
 import test_tabs { css, wait }
-import ./player { hold_space, open_muted, outcome, shove }
+import ./player { hold_space, open_muted, outcome, pins, shove }
 
 with test_tabs
 
@@ -70,6 +70,18 @@ test "Escape, or leaving the tab, unwinds without a shove" {
   tab.key_up("space")
   expect outcome(tab) == prompt
   expect tab.texts(css(".caption")) == ["Hold to wind"]
+}
+
+test "Escape unwinds while the pointer rests on something that has a tooltip" {
+  tab = open_muted()
+  shove(tab, 200ms)
+  tab.key_down("space")
+  tab.hover(css(".pin"))
+  wait(600ms)
+  tab.press("escape")
+  tab.key_up("space")
+  wait(5s)
+  expect pins(tab) == ["1"]
 }
 
 test "an interrupted touch isn't a shove" {
