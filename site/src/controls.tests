@@ -1,4 +1,4 @@
-import test_tabs { css, wait }
+import test_tabs { BrowserTab, css, wait }
 import ./player { hold_space, open_muted, outcome, pins, shove }
 
 with test_tabs
@@ -82,6 +82,45 @@ test "Escape unwinds while the pointer rests on something that has a tooltip" {
   tab.key_up("space")
   wait(5s)
   expect pins(tab) == ["1"]
+}
+
+// What the other hand may do while Space is held.
+type Fidget = rest_on_pin | rest_on_round | rest_on_button | tab_on | tab_back | open_dial
+
+fn Fidget.act(self, tab: BrowserTab) {
+  match self {
+    :rest_on_pin => tab.hover(css(".pin"))
+    :rest_on_round => tab.hover(css("[role=tab]:first-child .label"))
+    :rest_on_button => tab.hover("Hold to wind")
+    :tab_on => tab.press("tab")
+    :tab_back => tab.press("shift+tab")
+    :open_dial => tab.click(css("summary"))
+  }
+}
+
+test "whatever else goes on in a wind, Escape calls it off, and letting go shoves" {
+  set_time_limit(120s)
+  tab = open_muted(notebook: `{"entries":[[1,{"tries":[5]}]]}`)
+  tab.set_frame_rate(4)
+  first = each(Fidget.all)
+  for second in Fidget.all {
+    tab.key_down("space")
+    for fidget in [first, second] {
+      fidget.act(tab)
+      wait(500ms)
+    }
+
+    tab.press("escape")
+    tab.key_up("space")
+    expect outcome(tab) == prompt and pins(tab) == ["1"]
+  }
+
+  tab.key_down("space")
+  first.act(tab)
+  wait(805ms)
+  tab.key_up("space")
+  wait(5s)
+  expect outcome(tab) == "Butter side down. You held for 0.80 s." and pins(tab) == ["1", "2"]
 }
 
 test "an interrupted touch isn't a shove" {
