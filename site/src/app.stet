@@ -37,7 +37,8 @@ view Page() {
         <Dial/>
       </section>
     </tabs.Panel>
-    <Tooltips/>
+    // A tooltip that's showing keeps Escape to itself.
+    if not game.is_winding { <Tooltips/> }
   </main>
 }
 

@@ -82,6 +82,11 @@ test "Escape unwinds while the pointer rests on something that has a tooltip" {
   tab.key_up("space")
   wait(5s)
   expect pins(tab) == ["1"]
+
+  // Tooltips come back once the wind is over.
+  for target in [css("h1"), css(".pin")] { tab.hover(target) }
+  wait(600ms)
+  expect tab.texts(css("[role=tooltip]")) == ["Try 1: 0.20 s"]
 }
 
 // What the other hand may do while Space is held.
