@@ -18,6 +18,24 @@ test "the strip records each try at its hold, and reveals what's around it" {
   expect tab.texts(css(".time")) == ["0 s", "0.5 s", "1 s", "1.5 s", "2 s"]
 }
 
+test "the keyboard can read each try's hold, and the pins take one stop of Tab" {
+  tab = open_muted(notebook: `{"entries":[[1,{"tries":[40,10,40]}]]}`)
+  tab.focus("Hold to wind")
+  for (key, tip) in [
+    ("shift+tab", "Try 3: 0.80 s"),
+    ("left", "Try 2: 0.20 s"),
+    ("left", "Try 1: 0.80 s"),
+    ("right", "Try 2: 0.20 s"),
+  ] {
+    tab.press(key)
+    wait(500ms)
+    expect tab.texts(css("[role=tooltip]")) == [tip]
+  }
+
+  tab.press("tab")
+  expect tab.is_focused("Hold to wind")
+}
+
 test "the strip gives nothing away until the slice has landed" {
   tab = open_muted()
   hold_space(tab, 1210ms)
