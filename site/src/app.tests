@@ -1,4 +1,4 @@
-import test_tabs { css }
+import test_tabs { css, wait }
 import ./player { choose_round, open_muted }
 
 with test_tabs
@@ -15,6 +15,31 @@ test "the tables, the strip and the button fit on one screen" {
   for part in [".stage", ".chart", ".outcome"] {
     expect not tab.bounding_box(css(part)).overlaps(button)
   }
+}
+
+test "Tab and the arrows can bring up all that any tooltip says" {
+  set_time_limit(120s)
+  tab = open_muted(notebook: `{"entries":[[1,{"tries":[5,5,90,60],"fewest_tries":4}]]}`)
+  tab.set_frame_rate(4)
+  var unread = "[data-tip]"
+  expect tab.count(css(unread)) > 0
+  for _ in 0..9 {
+    tab.press("tab")
+
+    // Nine steps go once round the tabs, and back to the round that has the tries.
+    for _ in 0..9 {
+      wait(500ms)
+      titles = tab.texts(css("h2")).filter_map(heading => heading.cut_text(". ").1.map(Text))
+      for said in titles + tab.texts(css("[role=tooltip]")) {
+        unread.add(":not([data-tip='{said}'])")
+      }
+
+      tab.press("left")
+    }
+  }
+
+  expect tab.count(css(".pin")) == 4
+  expect tab.texts(css(unread)) == []
 }
 
 test "the page survives random use" {
