@@ -73,6 +73,7 @@ rect.down { fill: var(--burnt) }
   text-align: center;
 }
 
+.pin:focus-visible { z-index: 1 }
 .pin.won { border-color: var(--ink); background: var(--butter); color: var(--ink) }
 
 .sweep {

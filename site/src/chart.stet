@@ -1,4 +1,5 @@
 // The strip, with a track for each table and one for them all. Holds run from left to right.
+import widgets/list_keys
 import ./camera { shows_butter }
 import ./game
 import ./pusher { Hold, as_seconds, full_wind, notch_ms }
@@ -75,13 +76,32 @@ view Track(row: Row) {
 }
 
 view Ruler() {
+  // Tab stops at just one pin, which is the latest until the arrows move on from it.
+  var focused: Int? = none
+  live tab_stop = min(@focused else game.tries.size, game.tries.size - 1)
+
+  fn move_focus(key: KeyEvent, from: Size) {
+    move = list_keys.move_for(key.key, :row) else return
+    to = list_keys.item_after(move, from, game.tries.size, :stop, _ => true) else return
+    key.prevent_default()
+    Window.focus("try-{to}")
+  }
+
   <div class="ruler">
     for i, hold in game.tries key i {
+      label = "Try {i + 1}: {as_seconds(hold)}"
       <span
+        id="try-{i}"
         class="pin"
         class.won={game.round.is_won_by(hold)}
         style.left="{percent(hold)}%"
-        data-tip="Try {i + 1}: {as_seconds(hold)}"
+        role="img"
+        aria-label={label}
+        data-tip={label}
+        tabindex={if i == @tab_stop { 0 } else { -1 }}
+        on.focus={@focused = i}
+        on.blur={@focused = none}
+        on.keydown={move_focus(event, i)}
       >
         "{i + 1}"
       </span>
