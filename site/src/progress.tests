@@ -113,6 +113,15 @@ test "the chef's hat opens the first special that hasn't been won" {
   expect tab.texts(css("h2")) == ["Round 10. Chef’s special"]
 }
 
+test "a special that's been won can be opened again" {
+  tab = open_muted()
+  tab.click("Chef’s specials")
+  shove(tab, 1000ms)
+  tab.click("Next round")
+  tab.click("Previous special")
+  expect tab.texts(css("h2 span")) == ["Round 9."] and pins(tab) == ["1"]
+}
+
 test "a special's saved tries show what they did on the visit that made them" {
   tab = open_muted(notebook: `{"entries":[[10,{"tries":[20,45],"fewest_tries":2}]],"open_at":10}`)
   expect tab.texts(css(".name"))
