@@ -1,4 +1,6 @@
+import json
 import test_tabs { css, wait }
+import ./notebook { Entry, Notebook }
 import ./player { bands, choose_round, hold_space, open_muted, outcome, pins, shove }
 
 with test_tabs
@@ -120,6 +122,44 @@ test "a special that's been won can be opened again" {
   tab.click("Next round")
   tab.click("Previous special")
   expect tab.texts(css("h2 span")) == ["Round 9."] and pins(tab) == ["1"]
+}
+
+test "every special that's been played can be reached with its tries and score, and no later one" {
+  set_time_limit(120s)
+  (wins, is_replaying) = (each(0, 1, 3), each(false, true))
+  var notebook = Notebook {}
+  for number in 9..9 + wins {
+    for _ in 0..(number - 9) * 5 { notebook.record(number, 0, false) }
+    notebook.record(number, course.open(number).window.first, true)
+    if is_replaying {
+      notebook.wipe_strip(number)
+      for _ in 9..number { notebook.record(number, 0, false) }
+    }
+  }
+
+  notebook.record(9 + wins, 0, false)
+  tab = open_muted(notebook: json.encode(notebook))
+  tab.click("Chef’s specials")
+  var number = 9 + wins
+
+  // The last press each way is one too many, and goes nowhere.
+  for (button, step) in [("Previous special", -1), ("Next special", 1)] {
+    for _ in 0..=wins {
+      tab.press_in(button, "enter")
+      number = (number + step).clamp(9, 9 + wins)
+      expect tab.texts(css("h2 span")) == ["Round {number}."]
+      expect pins(tab).size == notebook.entry(number).tries.size
+      expect tab.count(css(".briefing .earned")) == notebook.entry(number).pats()
+    }
+  }
+}
+
+test "the last special leads nowhere, even once it's won" {
+  tab = open_muted(notebook: `{"open_at":100}`)
+  shove(tab, 20ms * course.open(100).window.first)
+  expect tab.texts(css(".victory button")) == ["Play again"]
+  tab.press_in("Next special", "enter")
+  expect tab.texts(css("h2 span")) == ["Round 100."]
 }
 
 test "a special's saved tries show what they did on the visit that made them" {
