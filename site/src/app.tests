@@ -8,7 +8,7 @@ test "the tables, the strip and the button fit on one screen" {
   (width, height) = each((360, 760), (1366, 650), (1280, 800))
   tab = open_muted()
   tab.resize(width, height)
-  choose_round(tab, 8)
+  choose_round(tab, each(8, 9))
   expect not tab.overflows_horizontally(css("html"))
   button = tab.bounding_box("Hold to wind")
   expect button.y + button.height <= F64(height)

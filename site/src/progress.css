@@ -44,6 +44,12 @@
 .pats i { width: .5em; height: .4em; border-radius: .1em; background: #a08c6a44 }
 .pats .earned { background: var(--butter); box-shadow: inset 0 -.1em #e0a500, 0 0 0 1px #a87900 }
 
+.briefing { display: flex; flex-wrap: wrap; align-items: center; justify-content: space-between }
+.briefing p { width: 100% }
+
+.specials { display: flex; align-items: center; gap: .2rem; font-size: 1.4rem }
+.specials button { height: 1.6rem; min-height: 0; padding-block: 0 }
+
 h2 { font-size: 1.6rem; font-weight: 700 }
 h2 span { color: var(--jam) }
 p { color: var(--faint-ink) }

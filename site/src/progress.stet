@@ -44,8 +44,33 @@ view Pats(count: Int) {
 pub view Briefing() {
   <div class="briefing">
     <h2><span>"Round {game.number}. "</span>{course.title(game.number)}</h2>
+    if game.number > set_rounds { <SpecialPicker/> }
     <p>{course.remark(game.number)}</p>
   </div>
+}
+
+// Each special is opened by winning the one before, so these reach all that have been played.
+view SpecialPicker() {
+  previous = if game.number - 1 > set_rounds { RoundNumber.of(game.number - 1) } else { none }
+  next = if game.notes.has_won(game.number) { RoundNumber.of(game.number + 1) } else { none }
+
+  <div class="specials">
+    <Step label="Previous special" to={previous}><Icon name={icons.chevron_left}/></Step>
+    <Pats count={game.notes.entry(game.number).pats()}/>
+    <Step label="Next special" to={next}><Icon name={icons.chevron_right}/></Step>
+  </div>
+}
+
+// With `disabled`, it would lose the focus on reaching the end.
+view Step(label: Str, to: RoundNumber?, children: view()) {
+  <button
+    class="ghost icon"
+    aria-label={label}
+    aria-disabled={to is none}
+    on.click={if to is some(number) { game.go_to(number) }}
+  >
+    children()
+  </button>
 }
 
 pub view Victory() {
