@@ -1,0 +1,109 @@
+"""Drives the built site in Chromium, for what a page test can't do."""
+import functools
+import http.server
+import json
+import os
+import signal
+import subprocess
+import tempfile
+import threading
+import time
+from contextlib import contextmanager
+
+BUTTON_BITS = {"left": 1, "right": 2, "middle": 4}
+
+
+class QuietHandler(http.server.SimpleHTTPRequestHandler):
+    def log_message(self, *_):
+        pass
+
+
+@contextmanager
+def device():
+    """Gives a function that starts a Browser on the game. Every start has the same storage."""
+    handler = functools.partial(QuietHandler, directory=os.environ["SITE"])
+    server = http.server.ThreadingHTTPServer(("127.0.0.1", 0), handler)
+    threading.Thread(target=server.serve_forever, daemon=True).start()
+    with tempfile.TemporaryDirectory(prefix="toast-", ignore_cleanup_errors=True) as profile:
+
+        @contextmanager
+        def start():
+            browser = Browser(profile)
+            try:
+                browser.open(f"http://127.0.0.1:{server.server_port}/")
+                yield browser
+            finally:
+                browser.kill()
+
+        yield start
+
+
+class Browser:
+    def __init__(self, profile):
+        # Chromium can't have its own sandbox as root. It opens nothing but this site.
+        command = [
+            os.environ.get("CHROME_PATH", "chromium"),
+            "--headless",
+            "--disable-background-networking",
+            "--remote-debugging-pipe",
+            "--window-size=1280,1000",
+            f"--user-data-dir={profile}",
+            *(["--no-sandbox"] if os.getuid() == 0 else []),
+        ]
+
+        # It reads commands from descriptor 3, answers on 4, and ends if they're closed.
+        self.process = subprocess.Popen(
+            ["sh", "-c", 'exec "$@" 3<&0 4>&1 >/dev/null 2>&1', "sh", *command],
+            stdin=subprocess.PIPE, stdout=subprocess.PIPE, bufsize=0, start_new_session=True,
+        )
+        self.session = {}
+        self.unread = b""
+
+    def kill(self):
+        """Ends all of its processes at once, as a crash would."""
+        os.killpg(self.process.pid, signal.SIGKILL)
+        self.process.wait()
+
+    def send(self, method, **params):
+        message = {"id": 1, "method": method, "params": params, **self.session}
+        self.process.stdin.write(json.dumps(message).encode() + b"\0")
+        while True:
+            while b"\0" not in self.unread:
+                chunk = self.process.stdout.read(65536)
+                assert chunk, "Chromium has ended"
+                self.unread += chunk
+
+            text, self.unread = self.unread.split(b"\0", 1)
+            reply = json.loads(text)
+            if "id" in reply:
+                assert "error" not in reply, reply
+                return reply["result"]
+
+    def open(self, url):
+        target = self.send("Target.createTarget", url="about:blank")
+        self.session = self.send("Target.attachToTarget", **target, flatten=True)
+        self.send("Page.navigate", url=url)
+        self.expect_soon(".caption", ["Hold to wind"])
+
+    def evaluate(self, expression):
+        reply = self.send("Runtime.evaluate", expression=expression, returnByValue=True)
+        assert "exceptionDetails" not in reply, reply
+        return reply["result"].get("value")
+
+    def texts(self, selector):
+        return self.evaluate(f"[...document.querySelectorAll({selector!r})].map(e => e.textContent)")
+
+    def expect_soon(self, selector, expected):
+        deadline = time.monotonic() + 20
+        while (shown := self.texts(selector)) != expected:
+            assert time.monotonic() < deadline, f"{selector} shows {shown}, and not {expected}"
+            time.sleep(0.02)
+
+    def mouse(self, kind, selector, button, held, seconds):
+        """An event carries its own time, so a hold is exact, however busy the machine is."""
+        box = self.evaluate(f"document.querySelector({selector!r}).getBoundingClientRect().toJSON()")
+        self.send(
+            "Input.dispatchMouseEvent", type=kind, timestamp=seconds, clickCount=1,
+            x=box["x"] + box["width"] / 2, y=box["y"] + box["height"] / 2,
+            button=button, buttons=sum(BUTTON_BITS[name] for name in held),
+        )
