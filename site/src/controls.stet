@@ -1,4 +1,5 @@
 // The button that winds the pusher, and the line that says what came of it.
+import browser
 import ./game
 import ./pusher { Hold, as_seconds, full_wind }
 import ./round { tally }
@@ -15,16 +16,28 @@ pub fn release_key(event: KeyEvent) {
   game.release(:keyboard(event.key), event.time_stamp)
 }
 
+// While another of a mouse's buttons is down, the main one's press and release arrive as moves.
+fn follow_main_button(event: PointerEvent) {
+  if event.touch or event.button != 0 { return }
+  buttons = browser.event_of(event.handle)?.as<MouseEvent>()?.buttons
+    else panic("a pointer's event has buttons")
+  if buttons % 2 == 1 {
+    game.press(:pointer(event.id), event.time_stamp)
+  } else {
+    game.release(:pointer(event.id), event.time_stamp)
+  }
+}
+
 pub view WindButton() {
   wound = if game.is_winding { game.needle else 0 } else { 0 }
 
-  // The empty on.pointermove keeps the pointer, so that it can be let go outside the button.
+  // Having an on.pointermove keeps the pointer, so that it can be let go outside the button.
   <button
     class="plain wind"
     class.held={game.is_winding}
     aria-label="Hold to wind"
     on.pointerdown={if event.button == 0 { game.press(:pointer(event.id), event.time_stamp) }}
-    on.pointermove={}
+    on.pointermove={follow_main_button(event)}
     on.pointerup={game.release(:pointer(event.id), event.time_stamp)}
     on.pointercancel={game.let_slip(:pointer(event.id))}
     on.contextmenu.prevent={}
