@@ -8,16 +8,38 @@ import chromium
 SECONDS_TO_CRASH = 4
 
 
-def press(browser, selector, seconds=0.0):
+def shove(browser, seconds):
     began = time.time()
-    browser.mouse("mousePressed", selector, "left", {"left"}, began)
-    browser.mouse("mouseReleased", selector, "left", set(), began + seconds)
+    browser.mouse("mousePressed", ".wind", "left", {"left"}, began)
+    browser.mouse("mouseReleased", ".wind", "left", set(), began + seconds)
+
+
+def play_again(browser):
+    browser.evaluate("document.querySelector('.victory .ghost').click()")
+
+
+# Each way to change a strip or a score, with the pins and the pats that it leaves.
+steps = [
+    (lambda browser: shove(browser, 0.21), ["1"], 0),
+    (lambda browser: shove(browser, 1.21), ["1", "2"], 3),
+    (play_again, [], 3),
+    (lambda browser: shove(browser, 0.21), ["1"], 3),
+]
+
+
+def expect_kept(browser, pins, pats):
+    browser.expect_soon(".rounds .earned, .pin", [""] * pats + pins)
 
 
 with chromium.device() as start:
-    with start() as browser:
-        press(browser, ".wind", 1.21)
-        time.sleep(SECONDS_TO_CRASH)
+    kept = ([], 0)
+    for act, *left in steps:
+        with start() as browser:
+            expect_kept(browser, *kept)
+            act(browser)
+            time.sleep(SECONDS_TO_CRASH)
+
+        kept = left
 
     with start() as browser:
-        browser.expect_soon(".victory h3", ["Saved in 1 try"])
+        expect_kept(browser, *kept)
