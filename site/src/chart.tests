@@ -76,9 +76,9 @@ test "the strip still works if nothing can be saved" {
 
 test "a saved hold that's out of range starts a new notebook" {
   tab = open_muted()
-  tab.store(:local, "notebook", `{"entries":[[1,{"tries":[5]}]]}`)
+  tab.store(:unsent, "notebook", `{"entries":[[1,{"tries":[5]}]]}`)
   expect pins(tab) == ["1"]
-  tab.store(:local, "notebook", `{"entries":[[1,{"tries":[500]}]]}`)
+  tab.store(:unsent, "notebook", `{"entries":[[1,{"tries":[500]}]]}`)
   tab.reload()
   expect pins(tab) == []
 }

@@ -11,9 +11,12 @@ pub type Grip = keyboard(Text) | pointer(Int)
 
 data Wind { grip: Grip, began_ms: F64 }
 
-// A try is saved as it's made, so a reload can't take it back. Until its slices land, the page
-// shows the notebook from before it.
-live saved = storage.slot("notebook", Notebook {})
+// Earlier versions of the page saved here. It stands in until this one first saves.
+live saved_earlier = storage.slot("notebook", Notebook {})
+
+// A try is saved as it's made, so a reload can't take it back, and in the area that outlasts a
+// crash. Until its slices land, the page shows the notebook from before it.
+live saved = storage.slot("notebook", @saved_earlier.value, area: :unsent)
 var before_shove = Notebook {}
 pub live notes = if @is_falling { @before_shove } else { @saved.value }
 

@@ -81,3 +81,19 @@ test "two tabs keep the tries and the scores that a player would on paper" {
     for i, watcher in tabs { expect_shown(watcher, opened[i], sheets) }
   }
 }
+
+test "a notebook from an earlier version of the page is carried on, just once" {
+  tab = open_muted()
+  earlier = `{"entries":[[1,{"tries":[5]}],[2,{"tries":[5,100],"fewest_tries":2}]],"open_at":2}`
+  tab.store(:local, "notebook", earlier, is_heard: false)
+  tab.reload()
+  expect tab.texts(css("h2 span")) == ["Round 2."] and pins(tab) == ["1", "2"]
+  tab.click("Play again")
+  tab.reload()
+  expect pins(tab) == [] and tab.count(css(".rounds button:nth-child(2) .earned")) == 3
+  choose_round(tab, 1)
+  expect pins(tab) == ["1"]
+
+  // It's still there if the page is rolled back.
+  expect tab.stored(:local, "notebook") == earlier
+}

@@ -6,8 +6,13 @@ import test_tabs { BrowserTab, css, open_blank_tab, wait }
 pub fn open_muted(notebook: Str? = none) -> BrowserTab {
   tab = open_blank_tab()
   tab.store(:local, "sound", "false")
-  if notebook is not none { tab.store(:local, "notebook", notebook) }
   tab.visit("/")
+  if notebook is not none {
+    // A test can only reach this area once the page is open.
+    tab.store(:unsent, "notebook", notebook, is_heard: false)
+    tab.reload()
+  }
+
   tab
 }
 
