@@ -72,6 +72,14 @@ pub proof fn rests_as_counted(round: Round, hold: Hold, elapsed_ms: F64) {
   claim every lane, still in stills {
     if still.is_at_rest { fall.lying(still.pose) == round.landings(hold)[lane] }
   }
+
+  // None is called at rest before its fall's last pose, even if it's already the right way up.
+  claim every lane, still in stills {
+    if still.is_at_rest {
+      fall.film(round.setup.stations[lane], round.setup.preload + hold).last() is some(rest)
+        and identical(still.pose, rest)
+    }
+  }
 }
 
 // Once a replay is over, every slice is at rest. A test checks each power's time for the slide.
