@@ -30,6 +30,22 @@ test "every possible fall ends flat on the floor, and is counted by its top face
   }
 }
 
+// The claims take the physics' word that a slice is at rest, so this doesn't.
+test "every slice that's counted would stay as it lies, if the physics went on" {
+  set_time_limit(120s)
+  bread = each(Bread.all)
+  for station in every_station().filter(candidate => candidate.bread == bread) {
+    for power in 0..=most_power {
+      var slice = Slice(station, speed(power))
+      while not slice.is_at_rest() { slice.step() }
+      counted = slice.pose
+      for _ in 0..250 { slice.step() }
+      expect slice.pose.angle.is_near(counted.angle, 0.03)
+      expect slice.pose.center.x.is_near(counted.center.x, 0.001)
+    }
+  }
+}
+
 test "off a kitchen table, most shoves give half a turn" {
   halves = List.filled_by(most_power + 1, power => landing(kitchen, power).half_turns)
   expect halves.count(turns => turns == 1) > most_power / 2
