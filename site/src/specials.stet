@@ -30,8 +30,10 @@ pub fn invent(number: Int) -> Round? {
 // Tables that are picked blindly seldom share a window. So this chooses the hold first, and then
 // looks for tables that it suits.
 fn propose(edit rng: Rng, tables: Int) -> Setup? {
-  preload = rng.between(0, most_preload)
-  power = preload + rng.between(earliest_window + most_reach, full_wind - most_reach)
+  // `below` and `shuffle` give the same answers in every release of Stet, and `between` may not.
+  (earliest, latest) = (earliest_window + most_reach, full_wind - most_reach)
+  preload = rng.below(most_preload + 1)
+  power = preload + earliest + rng.below(latest - earliest + 1)
   var spare = every_station()
   rng.shuffle(edit spare)
 
