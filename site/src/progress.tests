@@ -23,6 +23,18 @@ test "a win is scored, leads to the next round, and outlasts a reload" {
   expect pins(tab).size == 6
 }
 
+test "the victory panel gets out of the way of a wind and a fall" {
+  tab = open_muted()
+  shove(tab, 1210ms)
+  tab.focus("Next round")
+  tab.key_down("space")
+  expect tab.count(css(".victory")) == 0
+  tab.key_up("space")
+  expect tab.count(css(".victory")) == 0
+  wait(5s)
+  expect tab.count(css(".victory")) == 1 and pins(tab) == ["1", "2"]
+}
+
 test "playing again wipes the strip, and keeps the best score" {
   tab = open_muted()
   shove(tab, 1210ms)
