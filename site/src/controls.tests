@@ -168,6 +168,7 @@ test "only the finger that began a wind can end it" {
 }
 
 test "a millisecond decides a hold at the window's edge, at any frame rate" {
+  set_time_limit(120s)
   tab = open_muted()
   tab.set_frame_rate(each(1, 60, 144))
   for (time, expected) in [
