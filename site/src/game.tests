@@ -33,15 +33,18 @@ fn expect_shown(tab: BrowserTab, open: Choice, sheets: [Sheet]) {
       == "Try {i + 1}: {(F64(held_ms) / 1000.0).to_fixed(2)} s"
   }
 
-  if sheet.tries_ms.find(open.winning_ms) is some(misses) and sheet.games.min() is some(best) {
+  if sheet.tries_ms.find(open.winning_ms) is some(misses) and sheet.games.first() is some(score) {
     expect tab.texts(css(".victory h3")) == ["Saved in {(misses + 1).with_noun("try", "tries")}"]
-    expect tab.has_text(css(".victory p"), "Your best is {best}.") == (best <= misses)
+    expect tab.has_text(css(".victory p"), "Replays are practice. Your score stays at {score}.")
+      == (score != misses + 1)
   } else {
     expect tab.count(css(".victory")) == 0
   }
 
   for i, scored in sheets {
-    pats = [5, 10, Int.max_value()].count(limit => scored.games.any(taken => taken <= limit))
+    pats = [5, 10, Int.max_value()].count(
+      limit => scored.games.first() is some(taken) and taken <= limit
+    )
     expect tab.count(css(".rounds button:nth-child({i + 1}) .earned")) == pats
   }
 }

@@ -3,6 +3,8 @@ import json { Json }
 import ./course { RoundNumber, last_round, set_rounds }
 import ./pusher { Hold }
 
+// `fewest_tries` is the round's score, which is how many tries its first win took. Saved notebooks
+// have it under that name, and one from an earlier version of the page may hold a later win's.
 pub data Entry { tries: List<Hold> = [], fewest_tries: Int? = none }
 pub Entry is Json
 
@@ -34,24 +36,24 @@ pub fn Notebook.record(edit self, number: Int, hold: Hold, is_win: Bool) {
   claim every other: Int { other == number or @entry(other) == (old self).entry(other) }
   claim @open_at == old @open_at
 
-  // The best score changes just when a win takes fewer tries than it did, or is the first.
-  spec best = old @entry(number).fewest_tries
-  spec taken = old @entry(number).tries.size + 1
-  claim if is_win and not (best is some(fewest) and fewest <= taken) {
+  // The score changes just when a win is the round's first.
+  claim if is_win and not old @has_won(number) {
     @entry(number).fewest_tries == @entry(number).tries.size
   } else {
-    @entry(number).fewest_tries == best
+    @entry(number).fewest_tries == old @entry(number).fewest_tries
   }
 
   // No try ever costs a player butter that they've earned.
   claim @entry(number).pats() >= old @entry(number).pats()
 
+  // Nor can any try, in any round, change what a round that's been won is worth.
+  claim every won: Int {
+    if (old self).has_won(won) { @entry(won).pats() == (old self).entry(won).pats() }
+  }
+
   edit entry = @entries.get_or_insert(number, Entry {})
   entry.tries.push(hold)
-  count = entry.tries.size
-  if is_win {
-    entry.fewest_tries = min(count, entry.fewest_tries else count)
-  }
+  if is_win and entry.fewest_tries is none { entry.fewest_tries = entry.tries.size }
 }
 
 pub fn Notebook.wipe_strip(edit self, number: Int) {
@@ -72,8 +74,8 @@ pub const tries_for_two_pats = 10
 // A win earns up to three pats of butter.
 pub fn Entry.pats(self) -> Int {
   claim 0 <= result <= 3 and (result == 0) == (@fewest_tries is none)
-  claim if @fewest_tries is some(best) {
-    (result == 3) == (best <= 5) and (result >= 2) == (best <= 10)
+  claim if @fewest_tries is some(score) {
+    (result == 3) == (score <= 5) and (result >= 2) == (score <= 10)
   }
 
   tries = @fewest_tries else return 0
@@ -89,11 +91,11 @@ test "a round is scored by the try that first won it" {
   expect notebook.entry(1) == Entry { tries: [40, 40, 40, 40, 40], fewest_tries: 3 }
 }
 
-test "the best score is the fewest tries, whichever game it came in" {
+test "later games leave the score alone, whether they take more tries or fewer" {
   var notebook = Notebook {}
-  for (taken, best) in [(7, 7), (9, 7), (2, 2), (2, 2), (3, 2), (1, 1)] {
+  for taken in [7, 9, 2, 2, 3, 1] {
     for count in 1..=taken { notebook.record(3, 40, count == taken) }
     notebook.wipe_strip(3)
-    expect notebook.entry(3) == Entry { fewest_tries: best }
+    expect notebook.entry(3) == Entry { fewest_tries: 7 }
   }
 }

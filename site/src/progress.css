@@ -70,16 +70,17 @@ p { color: var(--faint-ink) }
   animation: pop-up .45s cubic-bezier(.3, 1.5, .6, 1);
 }
 
-.victory > div { margin-right: auto }
+.victory > div { flex: 1 1 18rem }
 .victory h3 { display: flex; align-items: center; gap: .6rem; font-size: 1.3rem; font-weight: 700 }
 .victory .pats { font-size: 2rem }
+.practice { display: inline-block }
 
 @keyframes pop-up { from { translate: 0 -130% } }
 
 @media (max-width: 50rem) {
   .rounds :global(button) { height: 2.3rem }
   h2, .victory h3 { font-size: 1.1rem }
-  .briefing p, .victory p { display: none }
+  .briefing p { display: none }
   .victory { inset: .4rem .4rem auto; flex-wrap: nowrap; gap: 0; padding: .3rem .5rem }
   .victory h3 { display: grid; gap: .1rem; font-size: .95rem }
   .victory .pats { font-size: 1.5rem }

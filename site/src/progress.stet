@@ -82,7 +82,9 @@ pub view Victory() {
       <h3>"Saved in {tries.with_noun("try", "tries")}" <Pats count={entry.pats()}/></h3>
       <p>
         "The widest window is {as_seconds(game.round.window.notches())}."
-        if entry.fewest_tries is some(best) and best < tries { " Your best is {best}." }
+        if entry.fewest_tries is some(score) and score != tries {
+          " " <span class="practice">"Replays are practice. Your score stays at {score}."</span>
+        }
       </p>
     </div>
     <button class="ghost" on.click={game.wipe_strip()}>"Play again"</button>

@@ -1,9 +1,15 @@
 import json
-import test_tabs { css, wait }
+import test_tabs { BrowserTab, css, wait }
 import ./notebook { Entry, Notebook }
 import ./player { bands, choose_round, hold_space, open_muted, outcome, pins, shove }
 
 with test_tabs
+
+// The victory panel's heading, its pats and its words.
+fn victory(tab: BrowserTab) -> (Text, Int, Text) {
+  words = tab.texts(css(".victory p")).join("")
+  (tab.texts(css(".victory h3")).join(""), tab.count(css(".victory .earned")), words)
+}
 
 test "a win is scored, leads to the next round, and outlasts a reload" {
   tab = open_muted()
@@ -35,7 +41,7 @@ test "the victory panel gets out of the way of a wind and a fall" {
   expect tab.count(css(".victory")) == 1 and pins(tab) == ["1", "2"]
 }
 
-test "playing again wipes the strip, and keeps the best score" {
+test "playing again wipes the strip, and keeps the score" {
   tab = open_muted()
   shove(tab, 1210ms)
   shove(tab, 100ms)
@@ -44,7 +50,8 @@ test "playing again wipes the strip, and keeps the best score" {
   expect pins(tab) == [] and bands(tab, ".line") == []
   shove(tab, 100ms)
   shove(tab, 1210ms)
-  expect tab.texts(css(".victory p")) == ["The widest window is 0.36 s. Your best is 1."]
+  expect tab.texts(css(".victory p"))
+    == ["The widest window is 0.36 s. Replays are practice. Your score stays at 1."]
 }
 
 test "playing again wipes the open round's strip, and no other" {
@@ -64,12 +71,57 @@ test "playing again wipes the open round's strip, and no other" {
   expect tab.count(css(".rounds .earned")) == 9
 }
 
-test "a better win raises the score" {
-  tab = open_muted(notebook: `{"entries":[[1,{"fewest_tries":11}]]}`)
-  expect tab.count(css(".rounds .earned")) == 1
-  shove(tab, 1210ms)
+test "a better replay is only practice" {
+  tab = open_muted()
+  tab.set_frame_rate(4)
+  choose_round(tab, 2)
+  for _ in 0..11 { shove(tab, 100ms) }
+  shove(tab, 2060ms)
+  expect victory(tab) == ("Saved in 12 tries", 1, "The widest window is 0.34 s.")
+  tab.click("Play again")
+  shove(tab, 2060ms)
+  expect victory(tab)
+    == (
+      "Saved in 1 try",
+      1,
+      "The widest window is 0.34 s. Replays are practice. Your score stays at 12.",
+    )
   tab.reload()
-  expect tab.count(css(".rounds .earned")) == 3 and tab.count(css(".victory .earned")) == 3
+  expect tab.count(css(".rounds button:nth-child(2) .earned")) == 1
+}
+
+test "a worse replay is only practice, and one that equals the score doesn't say so" {
+  tab = open_muted()
+  tab.set_frame_rate(4)
+  choose_round(tab, 3)
+  shove(tab, 780ms)
+  first_win = victory(tab)
+  expect first_win == ("Saved in 1 try", 3, "The widest window is 0.26 s.")
+  tab.click("Play again")
+  for time in [100ms, 780ms] { shove(tab, time) }
+  expect victory(tab)
+    == (
+      "Saved in 2 tries",
+      3,
+      "The widest window is 0.26 s. Replays are practice. Your score stays at 1.",
+    )
+  tab.click("Play again")
+  shove(tab, 780ms)
+  expect victory(tab) == first_win
+}
+
+test "a best score from an earlier version of the page stands" {
+  tab = open_muted(notebook: `{"entries":[[2,{"tries":[],"fewest_tries":7}]],"open_at":2}`)
+  expect tab.count(css(".rounds .earned")) == 2
+  shove(tab, 2060ms)
+  expect victory(tab)
+    == (
+      "Saved in 1 try",
+      2,
+      "The widest window is 0.34 s. Replays are practice. Your score stays at 7.",
+    )
+  tab.reload()
+  expect tab.count(css(".rounds .earned")) == 2 and tab.count(css(".victory .earned")) == 2
 }
 
 test "with several tables, each slice is counted once, on its own track" {
