@@ -1,5 +1,5 @@
 import test_tabs { BrowserTab, css, wait }
-import ./player { hold_space, open_muted, outcome, pins, shove }
+import ./player { choose_round, hold_space, open_muted, outcome, pins, shove }
 
 with test_tabs
 
@@ -217,4 +217,22 @@ test "the dial reaches every hold" {
   tab = open_muted()
   tab.click(css("summary"))
   expect ["min", "max", "step"].map(name => tab.attribute("Hold", name) else "") == ["0", "120", ""]
+}
+
+test "a double click on the dial's button is one try" {
+  tab = open_muted()
+  choose_round(tab, 2)
+  tab.click(css("summary"))
+  tab.double_click("Shove at 0.50 s")
+  wait(5s)
+  expect pins(tab) == ["1"]
+  expect outcome(tab) == "0 of 2 slices saved. You held for 0.50 s."
+
+  tab.click("Shove at 0.50 s")
+  wait(300ms)
+  tab.type("Hold", "26")
+  tab.click("Shove at 0.52 s")
+  expect pins(tab) == ["1", "2"]
+  wait(5s)
+  expect pins(tab) == ["1", "2", "3"]
 }
