@@ -236,3 +236,44 @@ test "a double click on the dial's button is one try" {
   wait(5s)
   expect pins(tab) == ["1", "2", "3"]
 }
+
+// The ways to ask for a shove.
+type Shover = dial_click | dial_enter | space
+
+fn Shover.shove_at(self, tab: BrowserTab, hold: Hold) {
+  tab.type("Hold", "{hold}")
+  match self {
+    :dial_click => tab.click(css(".dial button"))
+    :dial_enter => tab.press_in(css(".dial button"), "enter")
+    :space => hold_space(tab, 20ms * hold)
+  }
+}
+
+fn poses(tab: BrowserTab) -> List<Text?> {
+  List.filled_by(2, lane => tab.attribute(css(".lane-{lane} .top"), "transform"))
+}
+
+test "a shove is one try, except that the dial leaves a fall at its own hold to carry on" {
+  set_time_limit(120s)
+  tab = open_muted(notebook: `{"open_at":2}`)
+  tab.set_frame_rate(10)
+  tab.click(css("summary"))
+  (first, second) = (each(Shover.all), each(Shover.all))
+  var tries = 0
+  fall_time = 1600ms
+  for (pause, at_rest) in [(0ms, 0), (600ms, 0), (1250ms, 1), (fall_time, 2)] {
+    for hold in [25, 26] {
+      first.shove_at(tab, 25)
+      wait(pause)
+      expect tab.count(css(".stamp")) == at_rest
+      before = poses(tab)
+      second.shove_at(tab, hold)
+      is_ignored = second != :space and hold == 25 and at_rest < 2
+      if is_ignored { expect poses(tab) == before }
+      wait(if is_ignored { fall_time - pause } else { fall_time })
+      tries += if is_ignored { 1 } else { 2 }
+      expect pins(tab).size == tries
+      expect outcome(tab) == "0 of 2 slices saved. You held for {as_seconds(hold)}."
+    }
+  }
+}
