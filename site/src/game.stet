@@ -107,7 +107,9 @@ fn set_tables() {
   @elapsed_ms = 0.0
 }
 
+// A shove that's already falling isn't made again, so a double click is one try.
 pub fn shove(hold: Hold) {
+  if @is_falling and @shown?.hold == hold { return }
   set_tables()
   (current, is_win) = (@number, @round.is_won_by(hold))
   @before_shove = @saved.value
