@@ -277,3 +277,20 @@ test "a shove is one try, except that the dial leaves a fall at its own hold to 
     }
   }
 }
+
+test "a shortcut isn't a try, but Ctrl doesn't spoil a wind that has begun" {
+  tab = open_muted()
+  choose_round(tab, 2)
+  for shortcut in ["ctrl+space", "alt+space", "meta+space"] { tab.press(shortcut) }
+  tab.press_in("Hold to wind", "ctrl+enter")
+  wait(5s)
+  expect outcome(tab) == prompt and pins(tab) == []
+
+  tab.key_down("space")
+  wait(1s)
+  tab.key_down("ctrl")
+  wait(1060ms)
+  tab.key_up("space")
+  wait(5s)
+  expect outcome(tab) == "Every slice saved! You held for 2.06 s." and pins(tab) == ["1"]
+}
