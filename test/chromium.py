@@ -12,6 +12,14 @@ from contextlib import contextmanager
 
 BUTTON_BITS = {"left": 1, "right": 2, "middle": 4}
 
+# By each key's code. The browser acts on a key only if it has its number and any text.
+KEYS = {
+    "Space": {"key": " ", "text": " ", "windowsVirtualKeyCode": 32},
+    "Enter": {"key": "Enter", "text": "\r", "windowsVirtualKeyCode": 13},
+    "End": {"key": "End", "windowsVirtualKeyCode": 35},
+    "ArrowRight": {"key": "ArrowRight", "windowsVirtualKeyCode": 39},
+}
+
 
 class QuietHandler(http.server.SimpleHTTPRequestHandler):
     def log_message(self, *_):
@@ -107,3 +115,6 @@ class Browser:
             x=box["x"] + box["width"] / 2, y=box["y"] + box["height"] / 2,
             button=button, buttons=sum(BUTTON_BITS[name] for name in held),
         )
+
+    def key(self, kind, code, **details):
+        self.send("Input.dispatchKeyEvent", type=kind, code=code, **{**KEYS[code], **details})
