@@ -2,6 +2,7 @@
 import widgets/list_keys
 import ./camera { shows_butter }
 import ./game
+import ./keys { is_shortcut }
 import ./pusher { Hold, as_seconds, full_wind, notch_ms }
 import ./station { Station }
 import ./strip { Row }
@@ -81,6 +82,7 @@ view Ruler() {
   live tab_stop = min(@focused else game.tries.size, game.tries.size - 1)
 
   fn move_focus(key: KeyEvent, from: Size) {
+    if is_shortcut(key) { return }
     move = list_keys.move_for(key.key, :row) else return
     to = list_keys.item_after(move, from, game.tries.size, :stop, _ => true) else return
     key.prevent_default()

@@ -1,19 +1,31 @@
 // The button that winds the pusher, and the line that says what came of it.
 import browser
-import ./game
+import ./game { Grip }
+import ./keys { is_shortcut }
 import ./pusher { Hold, as_seconds, full_wind }
 import ./round { tally }
 import ./wording
 
+// With Option down, a Mac gives Space another name.
+fn grip(event: KeyEvent) -> Grip {
+  :keyboard(if event.code == "Space" { " " } else { event.key })
+}
+
+// A key that has begun a wind stays ours until it's let go, whatever else is down.
+fn is_ours(event: KeyEvent) -> Bool { not is_shortcut(event) or game.is_held_by(grip(event)) }
+
 pub fn press_key(event: KeyEvent) {
+  if not is_ours(event) { return }
   event.prevent_default()
-  if not event.repeat { game.press(:keyboard(event.key), event.time_stamp) }
+  if not event.repeat { game.press(grip(event), event.time_stamp) }
 }
 
 pub fn release_key(event: KeyEvent) {
-  // Space always winds, so it mustn't also click whichever button has the focus.
+  if not is_ours(event) { return }
+
+  // Space winds, so it mustn't also click whichever button has the focus.
   if event.key == " " { event.prevent_default() }
-  game.release(:keyboard(event.key), event.time_stamp)
+  game.release(grip(event), event.time_stamp)
 }
 
 // While another of a mouse's buttons is down, the main one's press and release arrive as moves.
@@ -77,7 +89,13 @@ pub view Dial() {
         max={full_wind}
         value={edit @hold}
       />
-      <button on.click={game.shove(@hold)}>"Shove at {as_seconds(@hold)}"</button>
+      // The browser would click this for a shortcut such as Ctrl+Space, which mustn't cost a try.
+      <button
+        on.click={game.shove(@hold)}
+        on.keyup={if event.key == " " { event.prevent_default() }}
+      >
+        "Shove at {as_seconds(@hold)}"
+      </button>
     </div>
   </details>
 }

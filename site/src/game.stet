@@ -77,8 +77,10 @@ pub fn release(grip: Grip, now_ms: F64) {
   if @wind is some(wind) and wind.grip == grip { shove(wind.hold_at(now_ms)) }
 }
 
+pub fn is_held_by(grip: Grip) -> Bool { @wind?.grip == grip }
+
 pub fn let_slip(grip: Grip) {
-  if @wind?.grip == grip { unwind() }
+  if is_held_by(grip) { unwind() }
 }
 
 pub fn unwind() { @wind = none }
