@@ -1,4 +1,7 @@
-import test_tabs { BoundingBox, BrowserTab, css }
+import json
+import test_tabs { BoundingBox, BrowserTab, css, wait }
+import ./course
+import ./notebook { Entry, Notebook }
 import ./player { choose_round, open_muted, outcome, shove }
 
 with test_tabs
@@ -26,16 +29,30 @@ fn holds(outer: BoundingBox, inner: BoundingBox) -> Bool {
 
 // All that a player needs in order to watch and aim is on the screen, with nothing over it.
 fn expect_in_view(tab: BrowserTab, phone: Phone) {
-  needed = boxes(tab, ".scene, .track, .ruler, .outcome, .wind, .victory")
+  needed = boxes(tab, ".scene, .track, .ruler, .outcome, .wind, .victory, .method, .specials")
+  others = boxes(tab, "h1, h2, .rounds, header > button, .briefing p, .line p, .legend, .dial")
   for i, part in needed {
     expect holds(phone.screen(), part)
-    for other in needed[..i] { expect not part.overlaps(other) }
+    for other in needed[..i] + others { expect not part.overlaps(other) }
   }
 
   scene = tab.bounding_box(css(".scene"))
   for part in boxes(tab, ".steel, .painted, .slice, .stamp") { expect holds(scene, part) }
   chart = tab.bounding_box(css(".chart"))
   for part in boxes(tab, ".needle, .pin") { expect holds(chart, part) }
+  expect holds(phone.screen(), chart)
+  expect not tab.overflows_horizontally(css("html, .line p, .outcome, .victory"))
+}
+
+// The sizes are in pixels. A line of text is a little taller than its font's size.
+fn expect_legible(tab: BrowserTab) {
+  for text in boxes(tab, ".name, .result, .pin, .time, .outcome strong, .practice") {
+    expect text.height >= 12.0
+  }
+
+  for part in boxes(tab, ".track, .height, .stamp") { expect part.height >= 8.0 }
+  for slice in boxes(tab, ".slice") { expect slice.width >= 8.0 }
+  expect tab.bounding_box("Hold to wind").height >= 44.0
 }
 
 test "a phone shows a loss and a win in round 8 without scrolling" {
@@ -55,5 +72,67 @@ test "a phone shows a loss and a win in round 8 without scrolling" {
       tab.bounding_box(css(".victory")),
       tab.bounding_box(css("h3, button", text: words)),
     )
+  }
+}
+
+// A practice win leaves the least room, and these tries put a pin at each end of the strip.
+test "a phone shows all of every round, even beside the largest victory panel" {
+  set_time_limit(180s)
+  first = each(1, 21, 41, 61, 81)
+  var notebook = Notebook { open_at: first }
+  for number in first..first + 20 {
+    notebook.entries[number] = Entry { tries: List.filled(10, 0) + [120], fewest_tries: 100 }
+  }
+
+  tab = open_muted(notebook: json.encode(notebook))
+  tab.set_frame_rate(1)
+  for number in first..first + 20 {
+    if number > first { tab.click("Next round") }
+    shove(tab, 20ms * course.open(number).window.first)
+    for phone in Phone.all {
+      tab.resize(phone.width, phone.height)
+      expect tab.is_visible("Replays are practice. Your score stays at 100.")
+      expect_in_view(tab, phone)
+      expect_legible(tab)
+    }
+  }
+}
+
+// Round 1 has instructions, 8 has the most tables, and 9 is a special with four and its arrows.
+test "on a phone, the button and the tracks stay put through a wind, a fall and a win" {
+  set_time_limit(120s)
+  (phone, number) = (each(Phone.all), each(1, 8, 9))
+  tab = open_muted(notebook: json.encode(Notebook { open_at: number }))
+  tab.set_frame_rate(2)
+  tab.resize(phone.width, phone.height)
+  expect_in_view(tab, phone)
+  places = boxes(tab, ".wind, .track")
+  for time in [100ms, 20ms * course.open(number).window.first, 3s] {
+    tab.key_down("space")
+    wait(time)
+    expect boxes(tab, ".wind, .track") == places
+    tab.key_up("space")
+    for pause in [500ms, 5s] {
+      wait(pause)
+      expect boxes(tab, ".wind, .track") == places
+    }
+
+    expect_in_view(tab, phone)
+  }
+}
+
+test "a phone can scroll to all the rest" {
+  set_time_limit(120s)
+  phone = each(Phone.all)
+  tab = open_muted(notebook: `{"entries":[[9,{"tries":[50],"fewest_tries":1}]],"open_at":9}`)
+  tab.resize(phone.width, phone.height)
+  tab.click(css("summary"))
+
+  // Pointing at something scrolls to it, and fails if it's hidden or covered.
+  for part in [
+    "h1", "h2", ".briefing p", ".legend", ".victory p", ".dial input", ".dial button",
+    "header > button", "[role=tab]:first-child", "[role=tab]:last-child",
+  ] {
+    tab.hover(css(part))
   }
 }
