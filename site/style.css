@@ -72,14 +72,89 @@ h1 svg { width: 1.3em; rotate: -10deg }
 .method b { color: var(--ink) }
 .method ::marker { color: var(--jam); font-weight: 800 }
 
-/* On a phone, everything is in one column, and the button stays under the thumb. */
-@media (max-width: 50rem) {
-  .laboratory { grid-template: minmax(max(13rem, 32dvh), 1fr) auto / minmax(0, 1fr) }
-  main { gap: .5rem; padding: .5rem .7rem }
-  .rounds { order: 1; width: 100% }
-  h1 { font-size: 1.4rem }
-  .desk { gap: .35rem }
-  .method { order: 1; font-size: .85rem }
+/* On a phone, all that it takes to play fills the first screen, and the rest is below it. */
+@media (max-width: 50rem), (max-height: 32rem) {
+  main {
+    --header: 2.2rem;
+    grid-template-rows: var(--header) auto;
+    align-content: start;
+    gap: .25rem .5rem;
+    padding: .25rem .5rem 1rem;
+  }
+
+  main > header { flex-wrap: nowrap; gap: .2rem }
+  header > button { width: var(--header); height: var(--header); min-width: 0; min-height: 0 }
+  h1 { font-size: 1.3rem; white-space: nowrap }
+
+  .laboratory {
+    grid-template:
+      "title   specials" 1.6rem
+      "stage   stage" minmax(12rem, 1fr)
+      "chart   chart"
+      "method  method"
+      "outcome outcome"
+      "wind    wind"
+      "dial    dial"
+      "legend  legend"
+      "remark  remark"
+      / minmax(0, 1fr) auto;
+    row-gap: 0;
+  }
+
+  /* This stretches the rows as far as the button to the foot of the screen. */
+  .laboratory::before {
+    content: "";
+    grid-area: title / 1 / wind;
+    height: calc(100svh - var(--header) - .5rem);
+  }
+
+  .desk { display: contents }
+
+  /* What's in the stage can neither stretch the page nor scroll it. */
+  .stage {
+    grid-area: stage;
+    display: flex;
+    flex-direction: column;
+    contain: size;
+    overflow-anchor: none;
+    border-width: 2px;
+    border-radius: 14px;
+  }
+
+  .method {
+    grid-area: method;
+    gap: .15rem;
+    padding: .3rem 0 0 1.2rem;
+    font-size: .78rem;
+    line-height: 1.2;
+  }
+
+  .method li { margin: 0 }
+}
+
+/* Upright, there's no room for the game's name beside the rounds, so it goes at the foot. */
+@media (max-width: 35rem) {
+  main { grid-template-columns: minmax(0, 1fr) auto; column-gap: .2rem }
+  main > header { display: contents }
+  h1 { grid-area: 3 / 1 / auto / -1; margin: .5rem auto 0 }
+  .laboratory { grid-column: 1 / -1 }
+}
+
+/* On its side, the picture goes beside the strip. */
+@media (max-height: 32rem) and (orientation: landscape) {
+  .laboratory {
+    grid-template:
+      "stage  title   specials" 1.6rem
+      "stage  chart   chart" 1fr
+      "stage  method  method"
+      "stage  outcome outcome"
+      "stage  wind    wind"
+      "legend dial    dial"
+      "remark remark  remark"
+      / 48% minmax(0, 1fr) auto;
+  }
+
+  .stage { margin-bottom: .25rem }
 }
 
 @media (prefers-reduced-motion: reduce) {

@@ -119,6 +119,25 @@ rect.down { fill: var(--burnt) }
   .together { --track: 1.4rem }
 }
 
-@media (max-width: 50rem) {
-  .chart:has(.together) + .legend { display: none }
+@media (max-width: 50rem), (max-height: 32rem) {
+  .chart {
+    --portrait: 1.4rem;
+    --indent: calc(var(--portrait) + .35rem);
+    --track: clamp(.65rem, 7svh / var(--tables), 1.7rem);
+    grid-area: chart;
+    display: flex;
+    flex-direction: column;
+    gap: 1px;
+    margin-top: .25rem;
+    padding-block: .2rem .1rem;
+    border-radius: 12px;
+  }
+
+  .line { flex: auto; grid-template-rows: auto 1fr; row-gap: 1px }
+  .line p { line-height: .875rem }
+  .track { height: 100%; min-height: var(--track) }
+  .together { --track: .9rem; row-gap: 2px; padding-top: 0; border: 0 }
+  .ruler { height: 2rem; margin-top: 2px; line-height: 1.15 }
+  .sweep { inset-block: 1.1rem 2.1rem }
+  .legend { grid-area: legend; align-self: start; gap: .7rem; margin-top: .6rem }
 }

@@ -49,7 +49,35 @@
   .keys { display: none }
 }
 
-@media (max-width: 50rem), (max-height: 46rem) {
+@media (max-height: 46rem) {
   .wind { position: sticky; bottom: .8rem; min-height: 4rem }
   .caption { font-size: 1.3rem }
+}
+
+@media (max-width: 50rem), (max-height: 32rem) {
+  /* Its height is fixed, so that its words can't move the button or the tracks. */
+  .outcome {
+    grid-area: outcome;
+    align-content: center;
+    height: 1.7rem;
+    margin: 0;
+    font-size: .85rem;
+    line-height: 1;
+  }
+
+  .outcome strong { font-size: 1rem }
+
+  .wind {
+    grid-area: wind;
+    position: static;
+    min-height: 3.1rem;
+    margin-bottom: .55rem;
+    padding: 0;
+    border-radius: 14px;
+  }
+
+  .wind.held { translate: none }
+  .caption { font-size: 1.15rem }
+  .advice { font-size: .75rem; line-height: 1.2 }
+  .dial { grid-area: dial }
 }

@@ -30,8 +30,10 @@ pub view Table(height_cm: Int) {
   </g>
   <g class="painted">
     <Block left={table_back} right={0.0} top={top} bottom={top + 1.6} depth={table_depth}/>
-    <rect class="shaded" x="-48" y={top + 6.0} width="22" height="7.6" rx="1.5"/>
-    <text class="height" x="-37" y={top + 11.7}>"{height_cm} cm"</text>
+    <g class="sign">
+      <rect class="shaded" x="-48" y={top + 6.0} width="22" height="7.6" rx="1.5"/>
+      <text class="height" x="-37" y={top + 11.7}>"{height_cm} cm"</text>
+    </g>
   </g>
 }
 

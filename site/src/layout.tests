@@ -78,15 +78,15 @@ test "a phone shows a loss and a win in round 8 without scrolling" {
 // A practice win leaves the least room, and these tries put a pin at each end of the strip.
 test "a phone shows all of every round, even beside the largest victory panel" {
   set_time_limit(180s)
-  first = each(1, 21, 41, 61, 81)
+  first = each(0..10) * 10 + 1
   var notebook = Notebook { open_at: first }
-  for number in first..first + 20 {
+  for number in first..first + 10 {
     notebook.entries[number] = Entry { tries: List.filled(10, 0) + [120], fewest_tries: 100 }
   }
 
   tab = open_muted(notebook: json.encode(notebook))
   tab.set_frame_rate(1)
-  for number in first..first + 20 {
+  for number in first..first + 10 {
     if number > first { tab.click("Next round") }
     shove(tab, 20ms * course.open(number).window.first)
     for phone in Phone.all {
@@ -102,7 +102,7 @@ test "a phone shows all of every round, even beside the largest victory panel" {
 test "on a phone, the button and the tracks stay put through a wind, a fall and a win" {
   set_time_limit(120s)
   (phone, number) = (each(Phone.all), each(1, 8, 9))
-  tab = open_muted(notebook: json.encode(Notebook { open_at: number }))
+  tab = open_muted(notebook: json.encode(Notebook { open_at: number }), has_touch_screen: true)
   tab.set_frame_rate(2)
   tab.resize(phone.width, phone.height)
   expect_in_view(tab, phone)
@@ -133,6 +133,26 @@ test "a phone can scroll to all the rest" {
     "h1", "h2", ".briefing p", ".legend", ".victory p", ".dial input", ".dial button",
     "header > button", "[role=tab]:first-child", "[role=tab]:last-child",
   ] {
-    tab.hover(css(part))
+    expect tab.hover(css(part)) succeeds
+  }
+}
+
+// A browser may scroll to follow the picture, which grows as the victory panel goes.
+test "on a phone that's been scrolled, a wind after a win moves nothing" {
+  set_time_limit(120s)
+  phone = each(Phone.all)
+  tab = open_muted(notebook: `{"entries":[[1,{"tries":[60],"fewest_tries":7}]]}`)
+  tab.set_frame_rate(2)
+  tab.resize(phone.width, phone.height)
+  tab.click(css("summary"))
+  for pixels in [80.0, 80.0] {
+    tab.scroll_by(css(".outcome"), 0.0, pixels)
+    wait(1s)
+    places = boxes(tab, ".wind, .track")
+    tab.key_down("space")
+    wait(1s)
+    expect boxes(tab, ".wind, .track") == places
+    tab.press("escape")
+    tab.key_up("space")
   }
 }

@@ -3,8 +3,9 @@ import test_tabs { BrowserTab, css, open_blank_tab, wait }
 
 // Sound needs a real browser, so most tests mute it and run in the quicker simulated one.
 // `notebook` is what an earlier visit saved.
-pub fn open_muted(notebook: Str? = none) -> BrowserTab {
+pub fn open_muted(notebook: Str? = none, has_touch_screen: Bool = false) -> BrowserTab {
   tab = open_blank_tab()
+  if has_touch_screen { tab.add_touch_screen() }
   tab.store(:local, "sound", "false")
   tab.visit("/")
   if notebook is not none {

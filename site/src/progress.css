@@ -70,19 +70,36 @@ p { color: var(--faint-ink) }
   animation: pop-up .45s cubic-bezier(.3, 1.5, .6, 1);
 }
 
-.victory > div { flex: 1 1 18rem }
+.victory > div { margin-right: auto }
 .victory h3 { display: flex; align-items: center; gap: .6rem; font-size: 1.3rem; font-weight: 700 }
 .victory .pats { font-size: 2rem }
-.practice { display: inline-block }
+.practice { display: block }
 
 @keyframes pop-up { from { translate: 0 -130% } }
 
-@media (max-width: 50rem) {
-  .rounds :global(button) { height: 2.3rem }
-  h2, .victory h3 { font-size: 1.1rem }
-  .briefing p { display: none }
-  .victory { inset: .4rem .4rem auto; flex-wrap: nowrap; gap: 0; padding: .3rem .5rem }
-  .victory h3 { display: grid; gap: .1rem; font-size: .95rem }
+@media (max-width: 50rem), (max-height: 32rem) {
+  .rounds { gap: .15rem; min-width: 0 }
+  .rounds :global(button) { height: var(--header); min-height: 0 }
+  .briefing { display: contents }
+  .briefing p { grid-area: remark; margin-top: .6rem; text-align: center }
+  h2 { grid-area: title; align-self: center; font-size: 1rem; white-space: nowrap }
+  .specials { grid-area: specials }
+
+  /* It takes its room from the picture, so it covers nothing and moves nothing else. */
+  .victory {
+    position: relative;
+    inset: auto;
+    order: -1;
+    gap: .1rem .2rem;
+    margin: .2rem .2rem 0;
+    padding: .2rem .4rem;
+    border-radius: 10px;
+    box-shadow: none;
+  }
+
+  .victory > div { display: contents }
+  .victory h3 { display: grid; flex: 1; gap: .1rem; font-size: .85rem; line-height: 1.1 }
+  .victory p { order: 1; width: 100%; font-size: .75rem; line-height: 1.2 }
   .victory .pats { font-size: 1.5rem }
-  .victory button { padding-inline: .5rem; font-size: .8rem }
+  .victory button { min-height: 2rem; gap: .2rem; padding: 0 .4rem; font-size: .8rem }
 }

@@ -9,7 +9,7 @@
 
 .confetti {
   position: absolute;
-  top: -5%;
+  top: min(-5%, -1.2rem);
   width: 1.1rem;
   height: .8rem;
   border-radius: 3px;
@@ -21,3 +21,15 @@
 .confetti:nth-of-type(3n) { scale: .7; animation-duration: 2s }
 
 @keyframes tumble { to { top: 105%; rotate: 1.5turn } }
+
+@media (max-width: 50rem), (max-height: 32rem) {
+  /* The wall runs on behind the victory panel. */
+  .scene { position: static; flex: 1; height: 0; overflow: visible }
+}
+
+/* On a phone the picture is small, and smaller with more tables, so its signs are drawn larger. */
+@media (max-width: 35rem), (max-height: 32rem) {
+  .scene { --signs: 1.3 }
+  .scene:has(.lane-2) { --signs: 1.9 }
+  .stamp > * { scale: 1.4 }
+}
