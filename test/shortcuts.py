@@ -19,7 +19,8 @@ def kept_from_browser(browser):
 
 
 def focus(browser, selector):
-    browser.evaluate(f"document.querySelector({selector!r}).focus()")
+    """The body can't take the focus, so choosing it leaves nothing focused."""
+    browser.evaluate(f"document.activeElement.blur(); document.querySelector({selector!r}).focus()")
 
 
 with chromium.device() as start, start() as browser:
@@ -50,7 +51,8 @@ with chromium.device() as start, start() as browser:
         assert browser.texts(f"[data-tip='{tip}']") == [pin], f"no pin says {tip}"
 
     # Enter is how the dial's button is pressed, so only Space is tried there.
-    presses = [*product([".wind", "#try-1", "header > button"], chromium.KEYS), (DIAL, "Space")]
+    targets = ["body", ".wind", "#try-1", "header > button"]
+    presses = [*product(targets, chromium.KEYS), (DIAL, "Space")]
     for (target, code), modifiers in product(presses, SHORTCUTS):
         where = f"{code} on {target}, with {modifiers=}"
         focus(browser, target)
