@@ -56,7 +56,17 @@ h1 svg { width: 1.3em; rotate: -10deg }
   padding: 0;
 }
 
-.stage { position: relative; overflow: hidden; border: 3px solid var(--ink); border-radius: 20px }
+/* What's in the stage can neither stretch the page nor scroll it. */
+.stage {
+  position: relative;
+  display: flex;
+  flex-direction: column;
+  contain: size;
+  overflow: hidden;
+  overflow-anchor: none;
+  border: 3px solid var(--ink);
+  border-radius: 20px;
+}
 
 .desk { display: flex; flex-direction: column; gap: .7rem }
 
@@ -109,17 +119,7 @@ h1 svg { width: 1.3em; rotate: -10deg }
   }
 
   .desk { display: contents }
-
-  /* What's in the stage can neither stretch the page nor scroll it. */
-  .stage {
-    grid-area: stage;
-    display: flex;
-    flex-direction: column;
-    contain: size;
-    overflow-anchor: none;
-    border-width: 2px;
-    border-radius: 14px;
-  }
+  .stage { grid-area: stage; border-width: 2px; border-radius: 14px }
 
   .method {
     grid-area: method;

@@ -156,3 +156,20 @@ test "on a phone that's been scrolled, a wind after a win moves nothing" {
     tab.key_up("space")
   }
 }
+
+// Round 9 is tall, and 8 has the most tables. The smaller sizes are just too large for a phone's.
+test "the victory panel covers no table, at any size" {
+  set_time_limit(120s)
+  (number, time) = each((9, 940ms), (8, 1980ms))
+  tab = open_muted(notebook: json.encode(Notebook { open_at: number }))
+  tab.set_frame_rate(2)
+  tab.resize(1280, 800)
+  shove(tab, time)
+  for (width, height) in [(1280, 800), (1920, 1080), (1366, 650), (801, 513), (820, 1180)] {
+    tab.resize(width, height)
+    (panel, stage) = (tab.bounding_box(css(".victory")), tab.bounding_box(css(".stage")))
+    for part in tab.bounding_boxes(css(".steel, .painted, .iron, .paddle, .slice")) {
+      expect holds(stage, part) and not part.overlaps(panel)
+    }
+  }
+}

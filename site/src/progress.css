@@ -54,14 +54,16 @@ h2 { font-size: 1.6rem; font-weight: 700 }
 h2 span { color: var(--jam) }
 p { color: var(--faint-ink) }
 
+/* It takes its room from the picture, so it covers nothing and moves nothing else. */
 .victory {
-  position: absolute;
-  inset: .7rem .7rem auto;
+  position: relative;
+  order: -1;
   display: flex;
   flex-wrap: wrap;
   align-items: center;
   justify-content: end;
   gap: .3rem .5rem;
+  margin: .7rem .7rem 0;
   padding: .6rem .9rem;
   border: 2px solid var(--ink);
   border-radius: 14px;
@@ -85,11 +87,7 @@ p { color: var(--faint-ink) }
   h2 { grid-area: title; align-self: center; font-size: 1rem; white-space: nowrap }
   .specials { grid-area: specials }
 
-  /* It takes its room from the picture, so it covers nothing and moves nothing else. */
   .victory {
-    position: relative;
-    inset: auto;
-    order: -1;
     gap: .1rem .2rem;
     margin: .2rem .2rem 0;
     padding: .2rem .4rem;

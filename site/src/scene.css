@@ -1,4 +1,5 @@
-.scene { position: absolute; inset: 0; width: 100%; height: 100% }
+/* The wall runs on behind the victory panel. */
+.scene { flex: 1; width: 100%; height: 0; overflow: visible }
 
 .stamp { stroke: white; stroke-width: .5; animation: pop .3s cubic-bezier(.3, 1.8, .6, 1) }
 .stamp path { fill: none; stroke-width: .9; stroke-linecap: round; stroke-linejoin: round }
@@ -21,11 +22,6 @@
 .confetti:nth-of-type(3n) { scale: .7; animation-duration: 2s }
 
 @keyframes tumble { to { top: 105%; rotate: 1.5turn } }
-
-@media (max-width: 50rem), (max-height: 32rem) {
-  /* The wall runs on behind the victory panel. */
-  .scene { position: static; flex: 1; height: 0; overflow: visible }
-}
 
 /* On a phone the picture is small, and smaller with more tables, so its signs are drawn larger. */
 @media (max-width: 35rem), (max-height: 32rem) {
