@@ -68,6 +68,8 @@ h1 svg { width: 1.3em; rotate: -10deg }
   border-radius: 20px;
 }
 
+[role=tooltip] { white-space: pre-line }
+
 .desk { display: flex; flex-direction: column; gap: .7rem }
 
 .method {

@@ -23,6 +23,13 @@ test "Tab and the arrows can bring up all that any tooltip says" {
   tab.set_frame_rate(4)
   var unread = "[data-tip]"
   expect tab.count(css(unread)) > 0
+
+  // A pile of pins only repeats what each of them says.
+  for number in [1, 2] {
+    expect tab.count(css(".pin[data-tip='Try {number}: 0.10 s']")) == 1
+  }
+
+  unread.add(":not([data-tip='Tries 1, 2: 0.10 s'])")
   for _ in 0..9 {
     tab.press("tab")
 

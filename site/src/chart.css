@@ -58,12 +58,21 @@
 rect.up { fill: var(--butter) }
 rect.down { fill: var(--burnt) }
 
-.ruler { position: relative; height: 2.2rem; margin: -.2rem 0 0 var(--indent); font-size: .72rem }
+.ruler {
+  --pin: max(1.15rem, var(--digits) * .45rem + 2px);
+  position: relative;
+  z-index: 1;
+  container-type: inline-size;
+  height: 2.2rem;
+  margin: -.2rem 0 0 var(--indent);
+  font-size: .72rem;
+}
+
 .ruler span { position: absolute; translate: -50%; white-space: nowrap }
 .time { bottom: 0; color: var(--faint-ink) }
 
 .pin {
-  min-width: 1.15rem;
+  width: var(--pin);
   border: 1px solid #fffdf6;
   border-radius: 1rem;
   background: var(--burnt);
@@ -73,7 +82,15 @@ rect.down { fill: var(--burnt) }
   text-align: center;
 }
 
-.pin:focus-visible { z-index: 1 }
+/* The number has its full size if no later pin overlaps this one, and otherwise none at all. */
+.pin div {
+  --room: calc(var(--clearance) * 100cqw / var(--notches) - var(--pin));
+  margin: -1px;
+  padding: 1px;
+  font-size: clamp(0em, var(--room) * 1000000, 1em);
+}
+
+.pin:focus-visible { outline-offset: 0 }
 .pin.won { border-color: var(--ink); background: var(--butter); color: var(--ink) }
 
 .sweep {

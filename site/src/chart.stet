@@ -3,7 +3,8 @@ import widgets/list_keys
 import ./camera { shows_butter }
 import ./game
 import ./keys { is_shortcut }
-import ./pusher { Hold, as_seconds, full_wind, notch_ms }
+import ./pins
+import ./pusher { Hold, full_wind, notch_ms }
 import ./station { Station }
 import ./strip { Row }
 import ./toast { Side }
@@ -89,14 +90,15 @@ view Ruler() {
     Window.focus("try-{to}")
   }
 
-  <div class="ruler">
+  <div class="ruler" style.--notches={notches} style.--digits={"{game.tries.size}".size}>
     for i, hold in game.tries key i {
-      label = "Try {i + 1}: {as_seconds(hold)}"
+      label = pins.label(game.tries, i)
       <span
         id="try-{i}"
         class="pin"
         class.won={game.round.is_won_by(hold)}
         style.left="{percent(hold)}%"
+        style.--clearance={pins.clearance(game.tries, i)}
         role="img"
         aria-label={label}
         data-tip={label}
@@ -105,7 +107,8 @@ view Ruler() {
         on.blur={@focused = none}
         on.keydown={move_focus(event, i)}
       >
-        "{i + 1}"
+        // The pointer gets this tooltip, and the keyboard gets the pin's own.
+        <div data-tip={pins.label_of_pile(game.tries, i)}><b>"{i + 1}"</b></div>
       </span>
     }
     for hold in 0..=full_wind by notches_per_label {
