@@ -6,7 +6,7 @@ import ./station { Bread, Height, Station }
 
 data Plan { title: Text, remark: Text, setup: Setup }
 
-fn laid(preload: Preload, tables: [(Height, Bread)]) -> Setup {
+pub fn laid(preload: Preload, tables: [(Height, Bread)]) -> Setup {
   Setup { preload, stations: tables.map(((height_cm, bread)) => Station { height_cm, bread }) }
 }
 

@@ -1,3 +1,4 @@
+import ./published
 import ./pusher { full_wind }
 
 expect plans.size == set_rounds
@@ -14,29 +15,14 @@ test "no round is won by a tap, or by just holding on" {
   expect not round.is_won_by(0) and not round.is_won_by(full_wind)
 }
 
-// A round's spring, and then for each table, each hold at which its slice's half turns change.
-fn written(number: RoundNumber) -> Text {
-  round = open(number)
-  var line = "round {number}, spring {round.setup.preload}"
-  for lane, station in round.setup.stations {
-    line.add(" | {station.height_cm} cm {station.bread.name}")
-    turns = List.filled_by(full_wind + 1, hold => round.landings(hold)[lane].half_turns)
-    for hold, half_turns in turns {
-      if hold == 0 or turns[hold - 1] != half_turns { line.add(" {hold}:{half_turns}") }
-    }
-  }
-
-  line
-}
-
 // Players have saved tries and scores for these rounds, as bare holds. So if this test fails, don't
 // just write the file again: the change also needs a plan for their notebooks.
-const published: [u8] = embed "golden/rounds.txt"
+const golden: [u8] = embed "golden/rounds.txt"
 
 test "every round has the spring, the tables and the landings that it was published with" {
   set_time_limit(120s)
-  lines = published.utf8_lossy().lines()
+  lines = golden.utf8_lossy().lines()
   expect lines.size == last_round
   number = each(1..=last_round)
-  expect written(number) == lines[number - 1]
+  expect published.line("round {number}", open(number)) == lines[number - 1]
 }
