@@ -4,7 +4,7 @@ import ./chart { Chart }
 import ./controls { Dial, Outcome, WindButton }
 import ./game
 import ./notebook { tries_for_three_pats, tries_for_two_pats }
-import ./progress { Briefing, RoundPicker, Victory }
+import ./progress { Briefing, OrderBriefing, RoundPicker, Served, Victory }
 import ./scene { Scene }
 import ./sound { SoundButton }
 import ./toast { Side }
@@ -26,12 +26,20 @@ view Page() {
     <tabs.Panel id="rounds" class="laboratory">
       <div class="stage">
         <Scene/>
-        if not game.is_winding and not game.is_falling { <Victory/> }
+        if not game.is_winding and not game.is_falling {
+          match game.venue {
+            :round(number) => <Victory number={number}/>
+            :order(place) => <Served place={place}/>
+          }
+        }
       </div>
       <section class="desk">
-        <Briefing/>
+        match game.venue {
+          :round(number) => <Briefing number={number}/>
+          :order(place) => <OrderBriefing place={place}/>
+        }
         <Chart/>
-        if game.number == 1 { <Method/> }
+        if game.venue == :round(1) { <Method/> }
         <Outcome/>
         <WindButton/>
         <Dial/>

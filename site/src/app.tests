@@ -33,8 +33,8 @@ test "Tab and the arrows can bring up all that any tooltip says" {
   for _ in 0..9 {
     tab.press("tab")
 
-    // Nine steps go once round the tabs, and back to the round that has the tries.
-    for _ in 0..9 {
+    // Ten steps go once round the tabs, and back to the round that has the tries.
+    for _ in 0..10 {
       wait(500ms)
       titles = tab.texts(css("h2")).filter_map(heading => heading.cut_text(". ").1.map(Text))
       for said in titles + tab.texts(css("[role=tooltip]")) {

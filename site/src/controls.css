@@ -19,6 +19,14 @@
 
 .wind.held { translate: 0 6px; background: #a92a22; box-shadow: 0 1px 0 var(--ink) }
 
+.wind[aria-disabled=true] {
+  border-color: var(--faint-ink);
+  background: var(--rule);
+  box-shadow: none;
+  color: var(--faint-ink);
+  cursor: not-allowed;
+}
+
 .caption {
   font-size: 1.6rem;
   font-weight: 800;

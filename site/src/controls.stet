@@ -48,6 +48,7 @@ pub view WindButton() {
     class="plain wind"
     class.held={game.is_winding}
     aria-label="Hold to wind"
+    aria-disabled={game.looks_closed}
     on.pointerdown={if event.button == 0 { game.press(:pointer(event.id), event.time_stamp) }}
     on.pointermove={follow_main_button(event)}
     on.pointerup={game.release(:pointer(event.id), event.time_stamp)}
@@ -67,6 +68,8 @@ pub view WindButton() {
     <span class="advice">
       if game.is_winding {
         "Let go to shove"
+      } else if game.looks_closed {
+        "Out of use"
       } else {
         "Press here" <span class="keys">", or hold Space"</span>
       }
@@ -91,6 +94,7 @@ pub view Dial() {
       />
       // The browser would click this for a shortcut such as Ctrl+Space, which mustn't cost a try.
       <button
+        aria-disabled={game.looks_closed}
         on.click={game.shove(@hold)}
         on.keyup={if event.key == " " { event.prevent_default() }}
       >
@@ -107,6 +111,8 @@ pub view Outcome() {
       " You held for {as_seconds(hold)}."
     } else if game.is_falling {
       "Watch the butter…"
+    } else if game.looks_closed {
+      "This order is closed."
     } else {
       "Find a hold that lands every slice butter side up."
     }

@@ -2,6 +2,8 @@
 import storage
 import ./course { RoundNumber }
 import ./fall { Landing }
+import ./ledger { Ledger }
+import ./menu { Place }
 import ./notebook { Notebook }
 import ./pusher { Hold, hold_after }
 import ./replay { Replay, Still }
@@ -9,20 +11,47 @@ import ./replay { Replay, Still }
 // What's holding the button down. Nothing else can let it go.
 pub type Grip = keyboard(Text) | pointer(Int)
 
+// What's on the tables.
+pub type Venue = round(RoundNumber) | order(Place)
+
 data Wind { grip: Grip, began_ms: F64 }
 
 // Earlier versions of the page saved here. It stands in until this one first saves.
 live saved_earlier = storage.slot("notebook", Notebook {})
 
 // A try is saved as it's made, so a reload can't take it back, and in the area that outlasts a
-// crash. Until its slices land, the page shows the notebook from before it.
+// crash. Until its slices land, the page shows the notebook and the ledger from before it.
 live saved = storage.slot("notebook", @saved_earlier.value, area: :unsent)
-var before_shove = Notebook {}
-pub live notes = if @is_falling { @before_shove } else { @saved.value }
+live saved_ledger = storage.slot("ledger", Ledger(), area: :unsent)
+var notes_before = Notebook {}
+var books_before = Ledger()
+pub live notes = if @is_falling { @notes_before } else { @saved.value }
+pub live books = if @is_falling { @books_before } else { @saved_ledger.value }
 
-pub var number: RoundNumber = @saved.value.open_at
-pub live round = course.open(@number)
-pub live tries = @notes.entry(@number).tries
+live opens_at_service = storage.slot("opens_at_service", false)
+
+pub var venue: Venue = if @opens_at_service.value {
+  :order(@saved_ledger.value.place())
+} else {
+  :round(@saved.value.open_at)
+}
+
+pub live round = match @venue {
+  :round(number) => course.open(number)
+  :order(place) => menu.open(place)
+}
+
+pub live tries = match @venue {
+  :round(number) => @notes.entry(number).tries
+  :order(place) => @books.order(place).tries
+}
+
+// A shove is paid for as it's made, which says nothing about how it will land.
+pub live shoves_left = @saved_ledger.value.services.last()?.shoves_left() else panic("it's empty")
+
+// The order is won, or its service is over. The page mustn't show that until the slices rest.
+live is_closed = @venue is :order(place) and not @saved_ledger.value.takes_shove(place)
+pub live looks_closed = @is_closed and not @is_falling
 
 // How many tries it took to win, on the strip as it stands.
 pub live won_in: Int? = @tries.find_where(hold => @round.is_won_by(hold)).map(index => index + 1)
@@ -68,6 +97,7 @@ tested claim if @finished is not none {
 // A press cuts short any replay, so that nobody has to wait to try again.
 pub fn press(grip: Grip, now_ms: F64) {
   if @is_winding { return }
+  if @is_closed { return skip_fall() }
   set_tables()
   @wind = Wind { grip, began_ms: now_ms }
 }
@@ -85,16 +115,22 @@ pub fn let_slip(grip: Grip) {
 
 pub fn unwind() { @wind = none }
 
-pub fn go_to(chosen: RoundNumber) {
+pub fn go_to(chosen: Venue) {
   set_tables()
-  @number = chosen
-  @saved.change(it => it.open_at = chosen)
+  @venue = chosen
+  @opens_at_service.set(chosen is :order(_))
+  if chosen is :round(number) { @saved.change(it => it.open_at = number) }
 }
 
-pub fn wipe_strip() {
+pub fn wipe_strip(number: RoundNumber) {
   set_tables()
-  current = @number
-  @saved.change(it => it.wipe_strip(current))
+  @saved.change(it => it.wipe_strip(number))
+}
+
+// Goes to the next order, or from a bill to the next service.
+pub fn move_on(from: Place) {
+  @saved_ledger.change(it => it.move_on(from))
+  go_to(:order(@saved_ledger.value.place()))
 }
 
 fn Wind.hold_at(self, now_ms: F64) -> Hold {
@@ -109,13 +145,27 @@ fn set_tables() {
   @elapsed_ms = 0.0
 }
 
+// With no wind to follow, a fall that's cut short leaves its slices where they come to rest.
+fn skip_fall() {
+  play.stop()
+  if @shown is some(shown) { @elapsed_ms = shown.duration_ms() }
+}
+
 // A shove that's already falling isn't made again, so a double click is one try.
 pub fn shove(hold: Hold) {
   if @is_falling and @shown?.hold == hold { return }
+  unwind()
+  if @is_closed { return skip_fall() }
   set_tables()
-  (current, is_win) = (@number, @round.is_won_by(hold))
-  @before_shove = @saved.value
-  @saved.change(it => it.record(current, hold, is_win))
+  is_win = @round.is_won_by(hold)
+  (@notes_before, @books_before) = (@saved.value, @saved_ledger.value)
+  match @venue {
+    :round(number) => @saved.change(it => it.record(number, hold, is_win))
+
+    // This tab may not have heard yet that another has finished the order.
+    :order(place) => if not @saved_ledger.change(it => it.record(place, hold, is_win)) { return }
+  }
+
   @shown = Replay(@round.setup, hold)
   play()
 }
@@ -136,6 +186,18 @@ task follow_wind {
   loop {
     now_ms = await Window.next_frame()
     if @wind is some(wind) { @wound = wind.hold_at(now_ms) }
+  }
+}
+
+// Another tab may finish the order that's open here, or move on from it.
+task follow_other_tabs {
+  restart on @venue, @saved_ledger.value
+
+  reached = @saved_ledger.value.place()
+  if @is_closed { unwind() }
+  if @venue is :order(place) and place != reached {
+    set_tables()
+    @venue = :order(reached)
   }
 }
 

@@ -1,5 +1,6 @@
 // What the page tests do as a player.
 import test_tabs { BrowserTab, css, open_blank_tab, wait }
+import ./menu { Place }
 
 // Sound needs a real browser, so most tests mute it and run in the quicker simulated one.
 // `notebook` is what an earlier visit saved.
@@ -50,3 +51,28 @@ pub fn bands(tab: BrowserTab, line: Str) -> List<Text> {
     "{face} {tab.attribute(band, "x") else "?"}+{tab.attribute(band, "width") else "?"}"
   })
 }
+
+pub fn open_service(notebook: Str? = none) -> BrowserTab {
+  tab = open_muted(notebook: notebook)
+  tab.set_frame_rate(4)
+  tab.click("Service")
+  tab
+}
+
+// This loses every order.
+pub const tap = 100ms
+
+pub fn winning_time(service: Int, order: Int) -> Duration {
+  20ms * menu.open(Place { service, order }).window.first + 50ms
+}
+
+// Wins this many of a service's orders at the first try, from its first on.
+pub fn serve(tab: BrowserTab, service: Int, orders: Int) {
+  for order in 1..=orders {
+    shove(tab, winning_time(service, order))
+    if order < 5 { tab.click("Next order") }
+  }
+}
+
+// Which order is open, and how many shoves are left.
+pub fn standing(tab: BrowserTab) -> Text { tab.texts(css(".briefing h2, .shoves")).join(": ") }

@@ -39,6 +39,8 @@
   background: var(--ink);
   color: white;
 }
+.rounds :global(button:has(.service)) { flex: none; width: auto }
+.service { padding-inline: .3rem; font-size: .75rem }
 
 .pats { display: inline-flex; gap: .14em }
 .pats i { width: .5em; height: .4em; border-radius: .1em; background: #a08c6a44 }
@@ -49,6 +51,15 @@
 
 .specials { display: flex; align-items: center; gap: .2rem; font-size: 1.4rem }
 .specials button { height: 1.6rem; min-height: 0; padding-block: 0 }
+
+.shoves {
+  padding: .1rem .6rem;
+  border-radius: 1rem;
+  background: var(--ink);
+  color: white;
+  font-variant-numeric: tabular-nums;
+  white-space: nowrap;
+}
 
 h2 { font-size: 1.6rem; font-weight: 700 }
 h2 span { color: var(--jam) }
@@ -86,6 +97,8 @@ p { color: var(--faint-ink) }
   .briefing p { grid-area: remark; margin-top: .6rem; text-align: center }
   h2 { grid-area: title; align-self: center; font-size: 1rem; white-space: nowrap }
   .specials { grid-area: specials }
+  .shoves { grid-area: specials; align-self: center; font-size: .85rem; line-height: 1.1rem }
+  .service { gap: 0; padding-inline: .1rem; font-size: .7rem }
 
   .victory {
     gap: .1rem .2rem;

@@ -1,25 +1,36 @@
-// Choosing a round, and seeing how it went.
+// Choosing a round or the service, and seeing how it went.
 import icons { Icon }
 import widgets/tabs
 import ./course { RoundNumber, set_rounds }
-import ./game
+import ./game { Venue }
+import ./ledger { points_per_order }
+import ./menu { Place, last_order }
 import ./pusher { as_seconds }
 
-// The last tab stands for all the specials.
+// After the set rounds, one tab stands for all the specials, and one for all the orders.
 pub view RoundPicker() {
-  special = if game.number > set_rounds { game.number } else { game.notes.next_special() }
-  numbers: List<RoundNumber> =
-    List.filled_by(set_rounds + 1, i => if i < set_rounds { i + 1 } else { special })
+  special: Venue = match game.venue {
+    :round(number) if number > set_rounds => game.venue
+    else => :round(game.notes.next_special())
+  }
+
+  service: Venue = if game.venue is :order(_) { game.venue } else { :order(game.books.place()) }
+  venues = List.filled_by(set_rounds, i => Venue.round(i + 1)) + [special, service]
 
   <tabs.Tabs
     id="rounds"
     class="rounds"
     aria-label="Rounds"
-    items={numbers}
-    selected={game.number}
+    items={venues}
+    selected={game.venue}
     on.select={game.go_to(value)}
   >
-    view label(number) { <RoundLabel number={number}/> }
+    view label(venue) {
+      match venue {
+        :round(number) => <RoundLabel number={number}/>
+        :order(_) => <span class="label service"><Icon name={icons.concierge_bell}/>"Service"</span>
+      }
+    }
   </tabs.Tabs>
 }
 
@@ -41,22 +52,30 @@ view Pats(count: Int) {
   </span>
 }
 
-pub view Briefing() {
+pub view Briefing(number: RoundNumber) {
   <div class="briefing">
-    <h2><span>"Round {game.number}. "</span>{course.title(game.number)}</h2>
-    if game.number > set_rounds { <SpecialPicker/> }
-    <p>{course.remark(game.number)}</p>
+    <h2><span>"Round {number}. "</span>{course.title(number)}</h2>
+    if number > set_rounds { <SpecialPicker number={number}/> }
+    <p>{course.remark(number)}</p>
+  </div>
+}
+
+pub view OrderBriefing(place: Place) {
+  <div class="briefing">
+    <h2><span>"Service {place.service}, "</span>"order {place.order} of {last_order}"</h2>
+    <b class="shoves" role="status">"{game.shoves_left.with_noun("shove", "shoves")} left"</b>
+    <p>"Score {points_per_order} for each order that you serve, and 1 for each shove to spare."</p>
   </div>
 }
 
 // Each special is opened by winning the one before, so these reach all that have been played.
-view SpecialPicker() {
-  previous = if game.number - 1 > set_rounds { RoundNumber.of(game.number - 1) } else { none }
-  next = if game.notes.has_won(game.number) { RoundNumber.of(game.number + 1) } else { none }
+view SpecialPicker(number: RoundNumber) {
+  previous = if number - 1 > set_rounds { RoundNumber.of(number - 1) } else { none }
+  next = if game.notes.has_won(number) { RoundNumber.of(number + 1) } else { none }
 
   <div class="specials">
     <Step label="Previous special" to={previous}><Icon name={icons.chevron_left}/></Step>
-    <Pats count={game.notes.entry(game.number).pats()}/>
+    <Pats count={game.notes.entry(number).pats()}/>
     <Step label="Next special" to={next}><Icon name={icons.chevron_right}/></Step>
   </div>
 }
@@ -67,15 +86,15 @@ view Step(label: Str, to: RoundNumber?, children: view()) {
     class="ghost icon"
     aria-label={label}
     aria-disabled={to is none}
-    on.click={if to is some(number) { game.go_to(number) }}
+    on.click={if to is some(number) { game.go_to(:round(number)) }}
   >
     children()
   </button>
 }
 
-pub view Victory() {
+pub view Victory(number: RoundNumber) {
   tries = game.won_in else return
-  entry = game.notes.entry(game.number)
+  entry = game.notes.entry(number)
 
   <section class="victory" aria-label="Round won">
     <div>
@@ -87,10 +106,26 @@ pub view Victory() {
         }
       </p>
     </div>
-    <button class="ghost" on.click={game.wipe_strip()}>"Play again"</button>
-    if RoundNumber.of(game.number + 1) is some(next) {
-      <button class="primary" on.click={game.go_to(next)}>
+    <button class="ghost" on.click={game.wipe_strip(number)}>"Play again"</button>
+    if RoundNumber.of(number + 1) is some(next) {
+      <button class="primary" on.click={game.go_to(:round(next))}>
         "Next round" <Icon name={icons.arrow_right}/>
+      </button>
+    }
+  </section>
+}
+
+pub view Served(place: Place) {
+  tries = game.won_in else return
+
+  <section class="victory" aria-label="Order served">
+    <div>
+      <h3>"Served in {tries.with_noun("try", "tries")}"</h3>
+      <p>"The widest window is {as_seconds(game.round.window.notches())}."</p>
+    </div>
+    if not game.books.service(place.service).is_over() {
+      <button class="primary" on.click={game.move_on(place)}>
+        "Next order" <Icon name={icons.arrow_right}/>
       </button>
     }
   </section>
