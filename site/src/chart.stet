@@ -17,7 +17,7 @@ const notches_per_label = 500 / notch_ms
 fn percent(hold: Hold) -> F64 { (100.0 * (F64(hold) + 0.5) / F64(notches)).round_to(2) }
 
 pub view Chart() {
-  live rows = strip.rows(game.round, game.tries)
+  live rows = strip.rows(game.round, game.tries, game.has_run_out)
 
   <section class="chart" aria-label="The strip" style.--tables={@rows.size}>
     for lane, row in reverse @rows key lane {

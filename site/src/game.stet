@@ -52,6 +52,7 @@ pub live shoves_left = @saved_ledger.value.services.last()?.shoves_left() else p
 // The order is won, or its service is over. The page mustn't show that until the slices rest.
 live is_closed = @venue is :order(place) and not @saved_ledger.value.takes_shove(place)
 pub live looks_closed = @is_closed and not @is_falling
+pub live has_run_out = @venue is :order(place) and @books.service(place.service).shoves_left() == 0
 
 // How many tries it took to win, on the strip as it stands.
 pub live won_in: Int? = @tries.find_where(hold => @round.is_won_by(hold)).map(index => index + 1)

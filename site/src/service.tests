@@ -166,3 +166,14 @@ test "a tab whose slices are falling follows another to an order with more table
     expect tab.count(css(".slice")) == 4 and tab.count(css(".stamp")) == 0
   }
 }
+
+test "running out reveals the whole strip, once the last shove has landed or been cut short" {
+  tab = open_service()
+  for _ in 0..24 { hold_space(tab, tap) }
+  expect bands(tab, ".together") == ["down 2+7"] and not is_out_of_use(tab)
+  if each(true, false) { wait(5s) } else { tab.key_down("space") }
+  expect bands(tab, ".together") == ["down 0+22", "up 22+2", "down 24+4", "up 28+12", "down 40+81"]
+  expect is_out_of_use(tab) and tab.count(css(".held")) == 0 and pins(tab).size == 24
+  choose_round(tab, 1)
+  expect bands(tab, ".line") == [] and not is_out_of_use(tab)
+}

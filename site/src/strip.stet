@@ -1,5 +1,6 @@
 // What the strip reveals of a round. A try shows the holds just around it, and the whole gap to
-// another try if the slice lands the same way all along it. A win shows everything.
+// another try if the slice lands the same way all along it. A win shows everything, and so does
+// running out of shoves.
 import ./fall { Face, Landing }
 import ./pusher { Hold, full_wind, notch_ms }
 import ./round { Round }
@@ -14,7 +15,7 @@ pub data Row { cells: List<Face?> }
 pub data Band { first: Int, notches: Int, face: Face }
 
 // There's a row for each table, in the tables' order.
-pub fn rows(round: Round, tries: [Hold]) -> List<Row> {
+pub fn rows(round: Round, tries: [Hold], has_run_out: Bool = false) -> List<Row> {
   claim result.size == round.setup.stations.size
   claim every row in result { row.cells.size == full_wind + 1 }
 
@@ -30,20 +31,20 @@ pub fn rows(round: Round, tries: [Hold]) -> List<Row> {
   // It shows all that the tries have earned, and no more.
   claim every i, row in result {
     every hold in 0..=full_wind {
-      (row.cells[hold] is not none) == is_earned(round, tries, i, hold)
+      (row.cells[hold] is not none) == (has_run_out or is_earned(round, tries, i, hold))
     }
   }
 
   // Nothing is given away before the first try.
-  claim if tries.is_empty() {
+  claim if tries.is_empty() and not has_run_out {
     every row in result {
       every cell in row.cells { cell is none }
     }
   }
 
-  is_won = tries.any(hold => round.is_won_by(hold))
+  is_whole = has_run_out or tries.any(hold => round.is_won_by(hold))
   List.filled_by(round.setup.stations.size, i => {
-    develop(List.filled_by(full_wind + 1, hold => round.landings(hold)[i]), tries, is_won)
+    develop(List.filled_by(full_wind + 1, hold => round.landings(hold)[i]), tries, is_whole)
   })
 }
 
@@ -70,12 +71,12 @@ pub proof fn another_try_hides_nothing(round: Round, tries: [Hold], more: [Hold]
   }
 }
 
-fn develop(landings: [Landing], tries: [Hold], is_won: Bool) -> Row {
+fn develop(landings: [Landing], tries: [Hold], is_whole: Bool) -> Row {
   proved require landings.size == full_wind + 1
 
   cells: List<Face?> = List.filled_by(landings.size, hold => {
     is_near = tries.any(tried => (tried - hold).abs() <= halo)
-    if is_won or is_near or is_bridged(landings, tries, hold) {
+    if is_whole or is_near or is_bridged(landings, tries, hold) {
       some(landings[hold].face())
     } else {
       none

@@ -23,6 +23,11 @@ test "a near miss shows the edge of the window, and a win shows all of it" {
   expect first_round([60]) == "down 0-54, up 55-72, down 73-120"
 }
 
+test "running out of shoves shows all of it too" {
+  expect written(rows(course.open(1), [5], has_run_out: true)[0])
+    == "down 0-54, up 55-72, down 73-120"
+}
+
 test "one table can rule a hold out, but it takes them all to rule it in" {
   table_rows = rows(course.open(3), [5, 25])
   expect table_rows.map(written) == ["up 2-28", "down 2-28"]
