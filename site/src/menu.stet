@@ -15,8 +15,12 @@ pub data Place { service: ServiceNumber, order: OrderNumber }
 
 const most_winning_holds = [16, 14, 12, 10, 8]
 
+pub fn setups_of(service: ServiceNumber) -> [Setup] {
+  setups[(service - 1) * last_order..service * last_order]
+}
+
 pub fn open(place: Place) -> Round {
-  round = offer(setups[(place.service - 1) * last_order + place.order - 1])
+  round = offer(setups_of(place.service)[place.order - 1])
     else panic("an order failed its trial runs")
   if not is_challenging(round, most_winning_holds[place.order - 1]) {
     panic("an order is too easy")

@@ -41,7 +41,7 @@ spec fn is_fair(setup: Setup, window: Stretch) -> Bool {
 }
 
 // Every table gets the same shove.
-fn shove(setup: Setup, hold: Hold) -> List<Landing> {
+pub fn shove(setup: Setup, hold: Hold) -> List<Landing> {
   setup.stations.map(station => fall.landing(station, setup.preload + hold))
 }
 
