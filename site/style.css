@@ -84,6 +84,12 @@ h1 svg { width: 1.3em; rotate: -10deg }
 .method b { color: var(--ink) }
 .method ::marker { color: var(--jam); font-weight: 800 }
 
+/* The bill goes under the picture, and takes its room from that. */
+@media (width > 50rem) and (height > 32rem) {
+  .laboratory:has(#bill) { grid-template-rows: minmax(20rem, 1fr) auto }
+  .laboratory:has(#bill) .desk { grid-row: span 2 }
+}
+
 /* On a phone, all that it takes to play fills the first screen, and the rest is below it. */
 @media (max-width: 50rem), (max-height: 32rem) {
   main {
@@ -106,6 +112,7 @@ h1 svg { width: 1.3em; rotate: -10deg }
       "method  method"
       "outcome outcome"
       "wind    wind"
+      "bill    bill"
       "dial    dial"
       "legend  legend"
       "remark  remark"
@@ -151,6 +158,7 @@ h1 svg { width: 1.3em; rotate: -10deg }
       "stage  method  method"
       "stage  outcome outcome"
       "stage  wind    wind"
+      "bill   bill    bill"
       "legend dial    dial"
       "remark remark  remark"
       / 48% minmax(0, 1fr) auto;

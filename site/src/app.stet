@@ -1,10 +1,11 @@
 import widgets/tabs
 import widgets/tooltips { Tooltips }
+import ./bill { Bill }
 import ./chart { Chart }
 import ./controls { Dial, Outcome, WindButton }
 import ./game
 import ./notebook { tries_for_three_pats, tries_for_two_pats }
-import ./progress { Briefing, OrderBriefing, RoundPicker, Served, Victory }
+import ./progress { Briefing, OrderBriefing, OrderEnd, RoundPicker, Victory }
 import ./scene { Scene }
 import ./sound { SoundButton }
 import ./toast { Side }
@@ -29,7 +30,7 @@ view Page() {
         if not game.is_winding and not game.is_falling {
           match game.venue {
             :round(number) => <Victory number={number}/>
-            :order(place) => <Served place={place}/>
+            :order(place) => <OrderEnd place={place}/>
           }
         }
       </div>
@@ -44,6 +45,7 @@ view Page() {
         <WindButton/>
         <Dial/>
       </section>
+      if game.venue is :order(place) { <Bill place={place}/> }
     </tabs.Panel>
     // A tooltip that's showing keeps Escape to itself.
     if not game.is_winding { <Tooltips/> }

@@ -20,8 +20,8 @@ pub fn setups_of(service: ServiceNumber) -> [Setup] {
 }
 
 pub fn open(place: Place) -> Round {
-  round = offer(setups_of(place.service)[place.order - 1])
-    else panic("an order failed its trial runs")
+  round =
+    offer(setups_of(place.service)[place.order - 1]) else panic("an order failed its trial runs")
   if not is_challenging(round, most_winning_holds[place.order - 1]) {
     panic("an order is too easy")
   }

@@ -88,6 +88,9 @@ p { color: var(--faint-ink) }
 .victory .pats { font-size: 2rem }
 .practice { display: block }
 
+/* Only on a phone is the bill below the first screen. */
+.to-bill { display: none }
+
 @keyframes pop-up { from { translate: 0 -130% } }
 
 @media (max-width: 50rem), (max-height: 32rem) {
@@ -108,6 +111,7 @@ p { color: var(--faint-ink) }
     box-shadow: none;
   }
 
+  .to-bill { display: inline-flex }
   .victory > div { display: contents }
   .victory h3 { display: grid; flex: 1; gap: .1rem; font-size: .85rem; line-height: 1.1 }
   .victory p { order: 1; width: 100%; font-size: .75rem; line-height: 1.2 }

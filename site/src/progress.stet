@@ -115,18 +115,42 @@ pub view Victory(number: RoundNumber) {
   </section>
 }
 
-pub view Served(place: Place) {
-  tries = game.won_in else return
+// This shows once an order is won, or the shoves have run out in it.
+pub view OrderEnd(place: Place) {
+  if not game.looks_closed { return }
 
-  <section class="victory" aria-label="Order served">
+  service = game.books.service(place.service)
+
+  <section class="victory" aria-label="End of the order">
     <div>
-      <h3>"Served in {tries.with_noun("try", "tries")}"</h3>
-      <p>"The widest window is {as_seconds(game.round.window.notches())}."</p>
+      <h3>
+        if game.won_in is some(tries) {
+          "Served in {tries.with_noun("try", "tries")}"
+        } else {
+          "Out of shoves"
+        }
+      </h3>
+      <p>
+        if service.is_over() {
+          "That ends the service. You scored {service.score()}."
+        } else {
+          "The widest window is {as_seconds(game.round.window.notches())}."
+        }
+      </p>
     </div>
-    if not game.books.service(place.service).is_over() {
+    if service.is_over() {
+      <button class="primary to-bill" on.click={show_bill()}>
+        "See the bill" <Icon name={icons.arrow_down}/>
+      </button>
+    } else {
       <button class="primary" on.click={game.move_on(place)}>
         "Next order" <Icon name={icons.arrow_right}/>
       </button>
     }
   </section>
+}
+
+fn show_bill() {
+  Window.scroll_to("bill")
+  Window.focus("bill")
 }

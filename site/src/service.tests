@@ -56,7 +56,7 @@ test "a try costs a shove as it's let go, and a won order takes no more" {
 
 // What the page says and offers, apart from the picture.
 fn said(tab: BrowserTab) -> List<Text> {
-  tab.texts(css("header, .briefing, .victory, .ruler, .outcome, .wind"))
+  tab.texts(css("header, .briefing, .victory, .ruler, .outcome, .wind, .bill"))
     + bands(tab, ".together")
     + ["{tab.count(css("[aria-disabled=true], .confetti"))} hints"]
 }
