@@ -1,8 +1,11 @@
 import json
 import test_tabs { BoundingBox, BrowserTab, css, wait }
 import ./course
+import ./ledger { Ledger }
 import ./notebook { Entry, Notebook }
-import ./player { choose_round, open_muted, outcome, shove }
+import ./player {
+  choose_round, open_muted, open_service, outcome, serve, shove, standing, tap, winning_time,
+}
 
 with test_tabs
 
@@ -29,8 +32,12 @@ fn holds(outer: BoundingBox, inner: BoundingBox) -> Bool {
 
 // All that a player needs in order to watch and aim is on the screen, with nothing over it.
 fn expect_in_view(tab: BrowserTab, phone: Phone) {
-  needed = boxes(tab, ".scene, .track, .ruler, .outcome, .wind, .victory, .method, .specials")
-  others = boxes(tab, "h1, h2, .rounds, header > button, .briefing p, .line p, .legend, .dial")
+  needed = boxes(
+    tab,
+    ".scene, .track, .ruler, .outcome, .wind, .victory, .method, .specials, .shoves, h2, [role=tab]",
+  )
+
+  others = boxes(tab, "h1, header > button, .briefing p, .line p, .legend, .dial, .bill")
   for i, part in needed {
     expect holds(phone.screen(), part)
     for other in needed[..i] + others { expect not part.overlaps(other) }
@@ -41,7 +48,7 @@ fn expect_in_view(tab: BrowserTab, phone: Phone) {
   chart = tab.bounding_box(css(".chart"))
   for part in boxes(tab, ".needle, .pin") { expect holds(chart, part) }
   expect holds(phone.screen(), chart)
-  expect not tab.overflows_horizontally(css("html, .line p, .outcome, .victory"))
+  expect not tab.overflows_horizontally(css("html, h2, .label, .line p, .outcome, .victory"))
 }
 
 // The sizes are in pixels. A line of text is a little taller than its font's size.
@@ -170,6 +177,84 @@ test "the victory panel covers no table, at any size" {
     (panel, stage) = (tab.bounding_box(css(".victory")), tab.bounding_box(css(".stage")))
     for part in tab.bounding_boxes(css(".steel, .painted, .iron, .paddle, .slice")) {
       expect holds(stage, part) and not part.overlaps(panel)
+    }
+  }
+}
+
+// The page, at the start of a service, after running out in each one before it.
+fn open_at_service(number: Int) -> BrowserTab {
+  var books = Ledger()
+  for _ in 1..number {
+    for _ in 0..24 { _ = books.record(books.place(), 5, false) }
+    books.move_on(books.place())
+  }
+
+  tab = open_service()
+  tab.store(:unsent, "ledger", json.encode(books))
+  tab.set_frame_rate(1)
+  tab
+}
+
+test "a phone shows all of order 5 without scrolling, and can reach all of the bill" {
+  set_time_limit(120s)
+  (phone, service) = (each(Phone.all), each(1, 29))
+  tab = open_at_service(service)
+  tab.resize(phone.width, phone.height)
+  serve(tab, service, 4)
+  places = boxes(tab, ".wind, .track")
+  shove(tab, tap)
+  expect standing(tab) == "Service {service}, order 5 of 5: 19 shoves left"
+  expect [".painted", ".slice", ".pin", "[role=tab]"].map(part => tab.count(css(part)))
+    == [5, 5, 1, 10]
+  expect_in_view(tab, phone)
+  expect_legible(tab)
+  for button in boxes(tab, "[role=tab]") { expect button.width >= 24.0 }
+
+  shove(tab, winning_time(service, 5))
+  expect boxes(tab, ".wind, .track") == places
+  expect_in_view(tab, phone)
+  tab.click("See the bill")
+  expect tab.is_focused(css(".bill")) and holds(phone.screen(), tab.bounding_box(css(".heading")))
+  bill = tab.bounding_box(css(".bill"))
+  for part in boxes(tab, ".bill :is(h3, strong, button, th, td, dt, dd, li)") {
+    expect holds(bill, part)
+  }
+
+  expect not tab.overflows_horizontally(css(".bill, .orders, .bill li"))
+  for part in ["h3", "tbody tr:last-child", "dl > :last-child", "> :last-child"] {
+    expect tab.hover(css(".bill {part}")) succeeds
+  }
+
+  tab.click("Next service")
+  expect_in_view(tab, phone)
+}
+
+test "a phone shows all of every order, even beside the panel that says it's served" {
+  set_time_limit(180s)
+  service = each(1..=30)
+  tab = open_at_service(service)
+  for order in 1..=5 {
+    if order > 1 { tab.click("Next order") }
+    shove(tab, winning_time(service, order))
+    for phone in Phone.all {
+      tab.resize(phone.width, phone.height)
+      expect_in_view(tab, phone)
+      expect_legible(tab)
+    }
+  }
+}
+
+test "on a larger screen, the longest bill and its panel cover no table and no track" {
+  set_time_limit(120s)
+  tab = open_at_service(30)
+  serve(tab, 30, 5)
+  expect tab.is_visible("New best!")
+  for (width, height) in [(1280, 800), (1920, 1080), (1366, 650), (801, 513), (820, 1180)] {
+    tab.resize(width, height)
+    expect not tab.overflows_horizontally(css("html, .bill, .orders"))
+    panels = boxes(tab, ".bill, .victory")
+    for part in boxes(tab, ".steel, .painted, .slice, .track, .wind") {
+      expect not panels.any(panel => panel.overlaps(part))
     }
   }
 }

@@ -118,3 +118,9 @@ p { color: var(--faint-ink) }
   .victory .pats { font-size: 1.5rem }
   .victory button { min-height: 2rem; gap: .2rem; padding: 0 .4rem; font-size: .8rem }
 }
+
+/* Upright, ten tabs share the width, so their pats are smaller. */
+@media (max-width: 35rem) {
+  .rounds { gap: .1rem }
+  .label .pats { font-size: .68rem }
+}
