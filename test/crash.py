@@ -18,6 +18,10 @@ def play_again(browser):
     browser.evaluate("document.querySelector('.victory .ghost').click()")
 
 
+def open_service(browser):
+    browser.evaluate("document.querySelector('[role=tab]:last-child').click()")
+
+
 # Each way to change a strip or a score, with the pins and the pats that it leaves.
 steps = [
     (lambda browser: shove(browser, 0.21), ["1"], 0),
@@ -43,3 +47,11 @@ with chromium.device() as start:
 
     with start() as browser:
         expect_kept(browser, *kept)
+        open_service(browser)
+        shove(browser, 0.11)
+        time.sleep(SECONDS_TO_CRASH)
+
+    # Nor does a crash give a shove back.
+    with start() as browser:
+        open_service(browser)
+        browser.expect_soon(".shoves, .pin", ["23 shoves left", "1"])

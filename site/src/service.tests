@@ -1,4 +1,5 @@
 // Playing a service's orders on the page.
+import random
 import test_tabs { BrowserTab, css, wait }
 import ./player {
   bands, choose_round, hold_space, open_muted, open_service, outcome, pins, serve, shove, standing,
@@ -176,4 +177,101 @@ test "running out reveals the whole strip, once the last shove has landed or bee
   expect is_out_of_use(tab) and tab.count(css(".held")) == 0 and pins(tab).size == 24
   choose_round(tab, 1)
   expect bands(tab, ".line") == [] and not is_out_of_use(tab)
+}
+
+type Move = taps | win | move_on | abandon | reload | play_a_round
+
+// One service, as a player would write it down: each order's tries, and how many were served.
+data Sheet { tries: List<Int> = [0], served: Int = 0 }
+
+fn Sheet.shoves_left(self) -> Int { 24 - @tries.sum() }
+fn Sheet.is_over(self) -> Bool { @served == 5 or @shoves_left() == 0 }
+fn Sheet.score(self) -> Int { 10 * @served + @shoves_left() }
+
+fn Sheet.note(edit self, is_win: Bool) {
+  if @is_over() or @served == @tries.size { return }
+  @tries[@tries.size - 1] += 1
+  if is_win { @served += 1 }
+}
+
+fn expect_shown(tab: BrowserTab, sheets: [Sheet]) {
+  sheet = sheets[sheets.size - 1]
+  left = sheet.shoves_left().with_noun("shove", "shoves")
+  expect standing(tab) == "Service {sheets.size}, order {sheet.tries.size} of 5: {left} left"
+  expect pins(tab).size == sheet.tries.last()
+  expect is_out_of_use(tab) == (sheet.is_over() or sheet.served == sheet.tries.size)
+  expect tab.is_visible("Next order") == (not sheet.is_over() and sheet.served == sheet.tries.size)
+  expect tab.texts(css(".score dd, .bill li b"))
+    == if sheet.is_over() {
+      ["{sheet.score()}"] + sheets[..sheets.size - 1].map(earlier => "{earlier.score()}")
+    } else {
+      []
+    }
+}
+
+test "two tabs keep the shoves and the scores that a player would on paper" {
+  set_time_limit(180s)
+  var rng = random.new(each(1, 2, 3))
+  tabs = [open_service(), open_service()]
+  for tab in tabs { tab.set_frame_rate(1) }
+  var sheets: List<Sheet> = [Sheet {}], round_tries = 0
+  while sheets.size < 2 or not sheets[1].is_over() {
+    tab = tabs[rng.below(2)]
+    service = sheets.size
+    edit sheet = sheets[service - 1]
+    match Move.all[rng.below(Move.all.size)] {
+      :taps => for _ in 0..=rng.below(12) {
+        hold_space(tab, tap)
+        sheet.note(false)
+      }
+      :win => {
+        hold_space(tab, winning_time(service, sheet.tries.size))
+        sheet.note(true)
+      }
+      :abandon => {
+        tab.key_down("space")
+        tab.press("escape")
+        tab.key_up("space")
+      }
+      :reload => tab.reload()
+      :play_a_round => {
+        choose_round(tab, 3)
+        expect pins(tab).size == round_tries
+        hold_space(tab, 780ms)
+        round_tries += 1
+        tab.click("Service")
+      }
+      :move_on => if sheet.is_over() {
+        tab.click("Next service")
+        sheets.push(Sheet {})
+      } else if sheet.served == sheet.tries.size {
+        tab.click("Next order")
+        sheet.tries.push(0)
+      }
+    }
+
+    wait(5s)
+    for watcher in tabs { expect_shown(watcher, sheets) }
+  }
+}
+
+test "a service goes on if nothing can be saved" {
+  tab = open_service()
+  tab.set_storage_full(true)
+  shove(tab, tap)
+  serve(tab, 1, 1)
+  expect standing(tab) == "Service 1, order 2 of 5: 22 shoves left"
+}
+
+test "a notebook or a ledger that can't be read leaves the other alone" {
+  tab = open_service()
+  shove(tab, tap)
+  choose_round(tab, 1)
+  shove(tab, tap)
+  spoiled = each("notebook", "ledger")
+  tab.store(:unsent, spoiled, "crumbs", is_heard: false)
+  tab.reload()
+  expect pins(tab).size == if spoiled == "notebook" { 0 } else { 1 }
+  tab.click("Service")
+  expect pins(tab).size == if spoiled == "ledger" { 0 } else { 1 }
 }
