@@ -73,7 +73,15 @@ fn slices(setups: [Setup], orders: [Order]) -> Tally {
 
   var sum = Tally { up: 0, down: 0 }
   for i, order in orders {
-    for hold in order.tries {
+    invariant sum.up + sum.down
+      == range_list(0, i).sum(j => orders[j].tries.size * setups[j].stations.size)
+    invariant sum.up == range_list(0, i).sum(j => saved_by(setups[j], orders[j].tries))
+
+    spec before = sum
+    for done, hold in order.tries {
+      invariant sum.up + sum.down == before.up + before.down + done * setups[i].stations.size
+      invariant sum.up == before.up + saved_by(setups[i], order.tries[..done])
+
       Tally { up, down } = tally(shove(setups[i], hold))
       sum.up += up
       sum.down += down

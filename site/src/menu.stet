@@ -20,6 +20,9 @@ pub fn setups_of(service: ServiceNumber) -> [Setup] {
 }
 
 pub fn open(place: Place) -> Round {
+  // The bill counts the slices of the very tables that were played.
+  claim result.setup == setups_of(place.service)[place.order - 1]
+
   round =
     offer(setups_of(place.service)[place.order - 1]) else panic("an order failed its trial runs")
   if not is_challenging(round, most_winning_holds[place.order - 1]) {
