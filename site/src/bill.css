@@ -12,12 +12,18 @@
 .heading { display: flex; grid-column: 1 / -1; align-items: center; gap: .6rem }
 .heading h3 { font-size: 1.3rem; font-weight: 700; white-space: nowrap }
 .heading button { margin-left: auto }
-.new-best { padding: .1rem .5rem; border-radius: 1rem; background: var(--butter); white-space: nowrap }
+
+.new-best {
+  padding: .1rem .5rem;
+  border-radius: 1rem;
+  background: var(--butter);
+  white-space: nowrap;
+}
 
 .orders :global(:is(th, td)) { height: auto; padding-block: .2rem }
 
 dl { display: block; margin: 0 }
-dl div { display: flex; align-items: baseline; justify-content: space-between; padding-block: .15rem }
+dl div { display: flex; align-items: baseline; justify-content: space-between; padding: .15rem 0 }
 dt { color: var(--faint-ink) }
 dd { margin: 0; font-weight: 700; font-variant-numeric: tabular-nums }
 .score { border-top: 2px dotted var(--rule); font-size: 1.4rem }
