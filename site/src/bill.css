@@ -20,7 +20,9 @@
   white-space: nowrap;
 }
 
-.orders :global(:is(th, td)) { height: auto; padding-block: .2rem }
+table { width: 100% }
+th, td { height: auto; padding-block: .2rem; text-align: end }
+tr > :last-child { padding-inline-start: 3rem; text-align: start }
 
 dl { display: block; margin: 0 }
 dl div { display: flex; align-items: baseline; justify-content: space-between; padding: .15rem 0 }

@@ -1,20 +1,9 @@
 // The bill, which shows once a service is over.
-import fields
 import icons { Icon }
-import extra/data_table
 import ./billing
 import ./game
 import ./ledger { Order }
 import ./menu { Place, last_service }
-
-data Line { order: Int, tries: Int, result: Text }
-Line is fields.Fields
-
-const columns: List<data_table.Column> = [
-  data_table.column("order", "Order", sortable: false),
-  data_table.column("tries", "Tries", sortable: false),
-  data_table.column("result", "Result", sortable: false),
-]
 
 fn verdict(order: Order) -> Str {
   if order.is_served {
@@ -67,13 +56,20 @@ pub view Bill(place: Place) {
 }
 
 view Orders(orders: [Order]) {
-  live lines = List.filled_by(orders.size, i => {
-    Line { order: i + 1, tries: orders[i].tries.size, result: verdict(orders[i]) }
-  })
-
-  live table = data_table.table(@lines, line => "{line.order}", columns)
-
-  <data_table.Table table={@table} label="Orders" cards={false} class="orders"/>
+  <section class="orders" aria-label="Orders">
+    <table aria-label="Orders">
+      <thead>
+        <tr>
+          for heading in ["Order", "Tries", "Result"] { <th scope="col">{heading}</th> }
+        </tr>
+      </thead>
+      <tbody>
+        for i, order in orders key i {
+          <tr><td>"{i + 1}"</td><td>"{order.tries.size}"</td><td>{verdict(order)}</td></tr>
+        }
+      </tbody>
+    </table>
+  </section>
 }
 
 view Figure(name: Str, amount: Int, ...div) {<div ...><dt>{name}</dt><dd>"{amount}"</dd></div>}

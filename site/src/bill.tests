@@ -1,4 +1,4 @@
-import test_tabs { BrowserTab, css, wait }
+import test_tabs { BrowserTab, css, role, wait }
 import ./player {
   bands, choose_round, hold_space, open_service, outcome, pins, serve, shove, standing, tap,
   winning_time,
@@ -125,4 +125,16 @@ test "the thirtieth bill has the total and leads nowhere, and an old notebook ke
   expect not tab.is_visible("Next service") and not tab.is_visible("New best!")
   expect tab.count(css(".rounds button:nth-child(2) .earned")) == 2
   expect tab.stored(:unsent, "notebook") == notebook
+}
+
+test "a screen reader finds the bill's orders in a named table, with a header for each column" {
+  tab = open_service()
+  serve(tab, 1, 1)
+  tap_times(tab, 23)
+  wait(5s)
+  expect tab.count(role(:region, "Orders")) == 1 and tab.count(role(:table, "Orders")) == 1
+  expect tab.texts(role(:columnheader)) == ["Order", "Tries", "Result"]
+  expect tab.count(css(".bill th[scope=col]")) == 3 and tab.count(role(:cell)) == 15
+  expect rows(tab)
+    == ["1 1 Served", "2 23 Not served", "3 0 Not tried", "4 0 Not tried", "5 0 Not tried"]
 }
