@@ -54,7 +54,10 @@ h1 svg { width: 1.3em; rotate: -10deg }
   gap: inherit;
   margin: 0;
   padding: 0;
+  outline-offset: 2px;
 }
+
+main:not(.tabbing) .laboratory { outline: none }
 
 /* What's in the stage can neither stretch the page nor scroll it. */
 .stage {

@@ -16,6 +16,7 @@ BUTTON_BITS = {"left": 1, "right": 2, "middle": 4}
 KEYS = {
     "Space": {"key": " ", "text": " ", "windowsVirtualKeyCode": 32},
     "Enter": {"key": "Enter", "text": "\r", "windowsVirtualKeyCode": 13},
+    "Tab": {"key": "Tab", "windowsVirtualKeyCode": 9},
     "End": {"key": "End", "windowsVirtualKeyCode": 35},
     "ArrowRight": {"key": "ArrowRight", "windowsVirtualKeyCode": 39},
 }

@@ -52,7 +52,7 @@ with chromium.device() as start, start() as browser:
 
     # Enter is how the dial's button is pressed, so only Space is tried there.
     targets = ["body", ".wind", "#try-1", "header > button"]
-    presses = [*product(targets, chromium.KEYS), (DIAL, "Space")]
+    presses = [*product(targets, ["Space", "Enter", "End", "ArrowRight"]), (DIAL, "Space")]
     for (target, code), modifiers in product(presses, SHORTCUTS):
         where = f"{code} on {target}, with {modifiers=}"
         focus(browser, target)

@@ -11,8 +11,21 @@ import ./sound { SoundButton }
 import ./toast { Side }
 
 view Page() {
+  // The panel gets the focus from a button in it that has gone, and any key then makes a browser
+  // frame it. That's wanted for Tab, but not for a wind.
+  var is_tabbing = false
+
+  fn hear_key(event: KeyEvent) {
+    if event.key == "Tab" { @is_tabbing = true }
+    if event.key == " " {
+      @is_tabbing = false
+      controls.press_key(event)
+    }
+  }
+
   <main
-    on.keydown={if event.key == " " { controls.press_key(event) }}
+    class.tabbing={@is_tabbing}
+    on.keydown={hear_key(event)}
     on.keydown.escape={game.unwind()}
     on.keyup={controls.release_key(event)}
   >

@@ -1,0 +1,64 @@
+#!/usr/bin/env python3
+"""Space draws no frame round the game, and Tab shows where the focus is.
+
+A page test can't read an outline.
+"""
+import time
+
+import chromium
+
+FRAMED = """[...document.querySelectorAll(":focus-within")]
+    .filter(e => getComputedStyle(e).outlineStyle != "none")
+    .map(e => e.getAttribute("role") ?? e.ariaLabel)
+"""
+
+
+def click(browser, selector):
+    browser.evaluate(f"document.querySelector({selector!r}).scrollIntoView({{block: 'nearest'}})")
+    browser.mouse("mousePressed", selector, "left", {"left"}, time.time())
+    browser.mouse("mouseReleased", selector, "left", set(), time.time())
+
+
+def hold_space(browser, seconds):
+    """Gives what's framed while the key is down, and then once it's up."""
+    began = time.time()
+    browser.key("keyDown", "Space", timestamp=began)
+    browser.expect_soon(".advice", ["Let go to shove"])
+    framed = browser.evaluate(FRAMED)
+    browser.key("keyUp", "Space", timestamp=began + seconds + 0.01)
+    return framed + browser.evaluate(FRAMED)
+
+
+def win(browser, seconds):
+    hold_space(browser, seconds)
+    browser.expect_soon(".pin.won", ["1"])
+    browser.evaluate("document.querySelector('.victory').getAnimations().forEach(a => a.finish())")
+
+
+def press_tab(browser):
+    browser.key("keyDown", "Tab")
+    browser.key("keyUp", "Tab")
+    return browser.evaluate(FRAMED)
+
+
+with chromium.device() as start, start() as browser:
+    for tab, seconds, button in [
+        (1, 1.20, ".victory .ghost"),  # Play again
+        (3, 0.78, ".victory .primary"),  # Next round
+        (10, 0.60, ".victory .primary"),  # Next order
+    ]:
+        # Tab frames each of its stops, and the game is one of them.
+        click(browser, f"[role=tab]:nth-child({tab})")
+        stops = [press_tab(browser) for _ in range(3)]
+        assert stops == [["Mute"], ["tabpanel"], ["Hold to wind"]], f"Tab framed {stops}"
+
+        win(browser, seconds)
+        click(browser, button)
+        browser.expect_soon(".victory", [])
+        framed = hold_space(browser, 0.10)
+        assert framed == [], f"Space framed {framed}, after {button} in tab {tab}"
+        browser.expect_soon(".pin", ["1"])
+        stops = [press_tab(browser) for _ in range(2)]
+        assert stops == [["img"], ["Hold to wind"]], f"Tab then framed {stops}"
+
+    browser.expect_soon(".shoves", ["22 shoves left"])
