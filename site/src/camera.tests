@@ -30,3 +30,9 @@ test "so does every slice of an order" {
   set_time_limit(120s)
   expect_rest_in_view(menu.open(Place { service: each(1..=30), order: each(1..=5) }))
 }
+
+test "so does every slice with each stiffer spring" {
+  set_time_limit(120s)
+  own = course.open(each(1..=course.last_round))
+  for steps in 1..=12 { expect_rest_in_view(own.stiffened(steps) else break) }
+}

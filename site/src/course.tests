@@ -1,5 +1,5 @@
 import ./published
-import ./pusher { full_wind }
+import ./pusher { full_wind, most_preload }
 
 expect plans.size == set_rounds
 
@@ -8,6 +8,8 @@ test "the set rounds pass their trials, with windows all along the strip" {
   expect windows.map(window => window.notches()) == [18, 17, 13, 11, 8, 7, 8, 6]
   expect windows.map(window => window.first) == [55, 96, 33, 90, 65, 110, 38, 97]
 }
+
+test "no spring can be stiffer than round 8's" { expect open(8).setup.preload == most_preload }
 
 test "no round is won by a tap, or by just holding on" {
   set_time_limit(120s)

@@ -11,6 +11,10 @@ pub type Hold = Int where 0 <= it <= full_wind
 // Each round has its own spring, which is this many notches tight before it's wound.
 pub type Preload = Int where 0 <= it <= most_preload
 
+// For practice, a spring can be stiffened in steps of 0.20 s.
+pub const notches_per_step = 200 / notch_ms
+pub type Steps = Int where 0 <= it <= most_preload / notches_per_step
+
 // A shove's power is the spring's preload plus the hold.
 pub type Power = Int where 0 <= it <= most_power
 

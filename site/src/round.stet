@@ -1,6 +1,6 @@
 // A Round can only be made by `offer`, so the page can't show one that hasn't passed its trials.
 import ./fall { Landing }
-import ./pusher { Hold, Preload, full_wind, notch_ms }
+import ./pusher { Hold, Preload, Steps, full_wind, notch_ms, notches_per_step }
 import ./station { Station }
 
 // Someone who watches the needle can let go within about 60 ms of a mark, once they've had time
@@ -73,6 +73,28 @@ pub fn offer(setup: Setup) -> Round? {
   window = try widest_window(trials.map(landings => are_all_up(landings)))
   if window.notches() < narrowest_window { return none }
   Round { setup, window, trials }
+}
+
+// The same tables with a stiffer spring, which has to pass its own trials.
+pub fn Round.stiffened(self, steps: Steps) -> Round? {
+  spec wound = @setup.preload + 10 * steps
+  claim if result is some(stiffer) {
+    stiffer.setup.stations == @setup.stations and stiffer.setup.preload == wound and wound <= 120
+  }
+
+  // Short of round 8's spring, it's refused only if a person couldn't win.
+  claim if result is none and wound <= 120 {
+    every window: Stretch { not is_fair(Setup { ..@setup, preload: wound }, window) }
+  }
+
+  if steps == 0 { return self }
+  offer(Setup { ..@setup, preload: try Preload.of(@setup.preload + steps * notches_per_step) })
+}
+
+// With each step, a hold lands as one that's 0.20 s longer does with the round's own spring.
+pub proof fn lands_as_a_longer_hold(own: Round, steps: Steps, hold: Hold, longer: Hold) {
+  require longer * notch_ms == hold * notch_ms + 200 * steps
+  claim if own.stiffened(steps) is some(stiffer) { stiffer.landings(hold) == own.landings(longer) }
 }
 
 // Full wind is left out, since reaching it takes no timing.

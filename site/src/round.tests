@@ -41,3 +41,21 @@ test "a round is offered just when six holds in a row would win" (preload: Prelo
   for first in 15..=114 { is_fair = is_fair or not wins[first..first + 6].has(false) }
   expect (offer(Setup { preload, stations }) is not none) == is_fair
 }
+
+test "each step moves the window 0.20 s earlier, until too little of it is in reach" {
+  own = offer(Setup { preload: 0, stations: [kitchen] }) else panic("it was refused")
+  windows = List.filled_by(7, steps => own.stiffened(steps)?.window)
+  expect windows[..6].filter_map(window => window.map(found => (found.first, found.last)))
+    == [(55, 72), (45, 62), (35, 52), (25, 42), (15, 32), (15, 22)]
+  expect windows[6] is none
+}
+
+test "a step may reach the stiffest spring, and not pass it" {
+  stations: List<Station> = [Station { height_cm: 25, bread: :sandwich }]
+  stiffened = [110, 111].map(preload => {
+    own = offer(Setup { preload, stations }) else panic("it was refused")
+    own.stiffened(1)?.setup.preload
+  })
+
+  expect stiffened == [some(120), none]
+}
