@@ -1,11 +1,12 @@
 // What's saved of a player's work. It has just the holds, since their landings follow from them.
 import json { Json }
 import ./course { RoundNumber, last_round, set_rounds }
-import ./pusher { Hold }
+import ./pusher { Hold, Steps }
 
 // `fewest_tries` is the round's score, which is how many tries its first win took. Saved notebooks
 // have it under that name, and one from an earlier version of the page may hold a later win's.
-pub data Entry { tries: List<Hold> = [], fewest_tries: Int? = none }
+// The tries were all made with a spring that's `spring_steps` stiffer than the round's own.
+pub data Entry { tries: List<Hold> = [], fewest_tries: Int? = none, spring_steps: Steps = 0 }
 pub Entry is Json
 
 // The entries are by round number.
@@ -32,6 +33,7 @@ pub fn Notebook.next_special(self) -> RoundNumber {
 
 pub fn Notebook.record(edit self, number: Int, hold: Hold, is_win: Bool) {
   claim @entry(number).tries == old @entry(number).tries + [hold]
+  claim @entry(number).spring_steps == old @entry(number).spring_steps
   claim @has_won(number) == (is_win or old @has_won(number))
   claim every other: Int { other == number or @entry(other) == (old self).entry(other) }
   claim @open_at == old @open_at
@@ -56,8 +58,9 @@ pub fn Notebook.record(edit self, number: Int, hold: Hold, is_win: Bool) {
   if is_win and entry.fewest_tries is none { entry.fewest_tries = entry.tries.size }
 }
 
+// This also goes back to the round's own spring.
 pub fn Notebook.wipe_strip(edit self, number: Int) {
-  claim @entry(number).tries.is_empty()
+  claim @entry(number).tries.is_empty() and @entry(number).spring_steps == 0
   claim every other: Int {
     @entry(other).fewest_tries == (old self).entry(other).fewest_tries
   }
@@ -65,7 +68,29 @@ pub fn Notebook.wipe_strip(edit self, number: Int) {
   claim every other: Int { other == number or @entry(other) == (old self).entry(other) }
   claim @open_at == old @open_at
 
-  if edit @entries.get(number) is some(entry) { entry.tries.clear() }
+  if edit @entries.get(number) is some(entry) {
+    entry.tries.clear()
+    entry.spring_steps = 0
+  }
+}
+
+// The caller names the step that it has run trials of, so two tabs that both take it take it once.
+pub fn Notebook.stiffen(edit self, number: Int, steps: Steps) {
+  spec before = old @entry(number)
+  claim @entry(number)
+    == if old @has_won(number) and steps == before.spring_steps + 1 {
+      Entry { tries: [], fewest_tries: before.fewest_tries, spring_steps: steps }
+    } else {
+      before
+    }
+
+  claim every other: Int { other == number or @entry(other) == (old self).entry(other) }
+  claim @open_at == old @open_at
+
+  if not @has_won(number) or steps != @entry(number).spring_steps + 1 { return }
+  edit entry = @entries.get_or_insert(number, Entry {})
+  entry.tries.clear()
+  entry.spring_steps = steps
 }
 
 pub const tries_for_three_pats = 5
@@ -98,4 +123,18 @@ test "later games leave the score alone, whether they take more tries or fewer" 
     notebook.wipe_strip(3)
     expect notebook.entry(3) == Entry { fewest_tries: 7 }
   }
+}
+
+test "a spring is stiffened only after a win, and each step is taken once" {
+  var notebook = Notebook {}
+  notebook.record(1, 5, false)
+  notebook.stiffen(1, 1)
+  expect notebook.entry(1) == Entry { tries: [5] }
+  notebook.record(1, 60, true)
+  notebook.stiffen(1, 1)
+  notebook.record(1, 50, true)
+  for steps in [1, 3] { notebook.stiffen(1, steps) }
+  expect notebook.entry(1) == Entry { tries: [50], fewest_tries: 2, spring_steps: 1 }
+  notebook.wipe_strip(1)
+  expect notebook.entry(1) == Entry { fewest_tries: 2 }
 }
