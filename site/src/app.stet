@@ -5,7 +5,7 @@ import ./chart { Chart }
 import ./controls { Dial, Outcome, WindButton }
 import ./game
 import ./notebook { tries_for_three_pats, tries_for_two_pats }
-import ./progress { Briefing, OrderBriefing, OrderEnd, RoundPicker, Victory }
+import ./progress { Briefing, OrderBriefing, OrderEnd, RoundPicker, Stiffness, Victory }
 import ./scene { Scene }
 import ./sound { SoundButton }
 import ./toast { Side }
@@ -40,6 +40,7 @@ view Page() {
     <tabs.Panel id="rounds" class="laboratory">
       <div class="stage">
         <Scene/>
+        <Stiffness/>
         if not game.is_winding and not game.is_falling {
           match game.venue {
             :round(number) => <Victory number={number}/>

@@ -5,7 +5,7 @@ import ./fall { Landing }
 import ./ledger { Ledger }
 import ./menu { Place }
 import ./notebook { Notebook }
-import ./pusher { Hold, hold_after }
+import ./pusher { Hold, Steps, hold_after }
 import ./replay { Replay, Still }
 
 // What's holding the button down. Nothing else can let it go.
@@ -36,9 +36,27 @@ pub var venue: Venue = if @opens_at_service.value {
   :round(@saved.value.open_at)
 }
 
-pub live round = match @venue {
+live own_round = match @venue {
   :round(number) => course.open(number)
   :order(place) => menu.open(place)
+}
+
+live spring_steps: Steps = if @venue is :round(number) {
+  @notes.entry(number).spring_steps
+} else {
+  0
+}
+
+// The page never saves a spring that fails its trials, but a notebook can be written by hand.
+pub live round = @own_round.stiffened(@spring_steps) else @own_round
+
+// How many notches stiffer the spring on the tables is than the round's own.
+pub live extra_wind = @round.setup.preload - @own_round.setup.preload
+
+// The step after this one, if it can be offered.
+pub live next_step: Steps? = {
+  steps = try Steps.of(@spring_steps + 1)
+  @own_round.stiffened(steps).map(_ => steps)
 }
 
 pub live tries = match @venue {
@@ -126,6 +144,11 @@ pub fn go_to(chosen: Venue) {
 pub fn wipe_strip(number: RoundNumber) {
   set_tables()
   @saved.change(it => it.wipe_strip(number))
+}
+
+pub fn stiffen(number: RoundNumber, steps: Steps) {
+  set_tables()
+  @saved.change(it => it.stiffen(number, steps))
 }
 
 // Goes to the next order, or from a bill to the next service.

@@ -38,6 +38,9 @@ pub fn outcome(tab: BrowserTab) -> Text { tab.texts(css(".outcome")).join("") }
 
 pub fn pins(tab: BrowserTab) -> List<Text> { tab.texts(css(".pin")) }
 
+// The spring's words, which a round's own spring doesn't have.
+pub fn spring(tab: BrowserTab) -> Text { tab.texts(css(".stiffness b")).join("") }
+
 // What's drawn on one track, as each band's face, first notch and width.
 pub fn bands(tab: BrowserTab, line: Str) -> List<Text> {
   List.filled_by(tab.count(css("{line} .track rect")), i => {

@@ -52,7 +52,7 @@
 .specials { display: flex; align-items: center; gap: .2rem; font-size: 1.4rem }
 .specials button { height: 1.6rem; min-height: 0; padding-block: 0 }
 
-.shoves {
+.shoves, .stiffness b {
   padding: .1rem .6rem;
   border-radius: 1rem;
   background: var(--ink);
@@ -60,6 +60,10 @@
   font-variant-numeric: tabular-nums;
   white-space: nowrap;
 }
+
+/* Like the victory panel, it takes its room from the picture. */
+.stiffness { position: relative; display: flex }
+.stiffness b { margin: 0 .7rem .6rem }
 
 h2 { font-size: 1.6rem; font-weight: 700 }
 h2 span { color: var(--jam) }
@@ -87,6 +91,8 @@ p { color: var(--faint-ink) }
 .victory h3 { display: flex; align-items: center; gap: .6rem; font-size: 1.3rem; font-weight: 700 }
 .victory .pats { font-size: 2rem }
 .practice { display: block }
+.stiffen { background: var(--butter) }
+.stiffen:hover { background: #f2c214 }
 
 /* Only on a phone is the bill below the first screen. */
 .to-bill { display: none }
@@ -101,6 +107,7 @@ p { color: var(--faint-ink) }
   h2 { grid-area: title; align-self: center; font-size: 1rem; white-space: nowrap }
   .specials { grid-area: specials }
   .shoves { grid-area: specials; align-self: center; font-size: .85rem; line-height: 1.1rem }
+  .stiffness b { margin: 0 .3rem .1rem; font-size: .75rem; line-height: 1 }
   .service { gap: 0; padding-inline: .1rem; font-size: .7rem }
 
   .victory {
@@ -117,6 +124,11 @@ p { color: var(--faint-ink) }
   .victory p { order: 1; width: 100%; font-size: .75rem; line-height: 1.2 }
   .victory .pats { font-size: 1.5rem }
   .victory button { min-height: 2rem; gap: .2rem; padding: 0 .4rem; font-size: .8rem }
+}
+
+/* On a small phone, three buttons fit beside the heading if their words take two lines. */
+@media (max-width: 35rem), (max-width: 50rem) and (max-height: 32rem) {
+  .victory:has(.stiffen) button { width: min-content; line-height: 1; white-space: normal }
 }
 
 /* Upright, ten tabs share the width, so their pats are smaller. */

@@ -92,6 +92,13 @@ view Step(label: Str, to: RoundNumber?, children: view()) {
   </button>
 }
 
+// A screen reader hears these words change, since the button that changes them has gone by then.
+pub view Stiffness() {
+  <div class="stiffness" role="status">
+    if game.extra_wind > 0 { <b>"Spring +{as_seconds(game.extra_wind)}"</b> }
+  </div>
+}
+
 pub view Victory(number: RoundNumber) {
   tries = game.won_in else return
   entry = game.notes.entry(number)
@@ -107,6 +114,9 @@ pub view Victory(number: RoundNumber) {
       </p>
     </div>
     <button class="ghost" on.click={game.wipe_strip(number)}>"Play again"</button>
+    if game.next_step is some(steps) {
+      <button class="stiffen" on.click={game.stiffen(number, steps)}>"Stiffer spring"</button>
+    }
     if RoundNumber.of(number + 1) is some(next) {
       <button class="primary" on.click={game.go_to(:round(next))}>
         "Next round" <Icon name={icons.arrow_right}/>

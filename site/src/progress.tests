@@ -221,7 +221,7 @@ test "every special that's been played can be reached with its tries and score, 
 test "the last special leads nowhere, even once it's won" {
   tab = open_muted(notebook: `{"open_at":100}`)
   shove(tab, 20ms * course.open(100).window.first)
-  expect tab.texts(css(".victory button")) == ["Play again"]
+  expect tab.texts(css(".victory button")) == ["Play again", "Stiffer spring"]
   tab.press_in("Next special", "enter")
   expect tab.texts(css("h2 span")) == ["Round 100."]
 }
