@@ -21,7 +21,9 @@ live saved_earlier = storage.slot("notebook", Notebook {})
 
 // A try is saved as it's made, so a reload can't take it back, and in the area that outlasts a
 // crash. Until its slices land, the page shows the notebook and the ledger from before it.
-live saved = storage.slot("notebook", @saved_earlier.value, area: :unsent)
+live saved = storage.slot(
+  "notebook", @saved_earlier.value, area: :unsent, on.outside_change: follow_spring(),
+)
 live saved_ledger = storage.slot("ledger", Ledger(), area: :unsent)
 var notes_before = Notebook {}
 var books_before = Ledger()
@@ -181,6 +183,9 @@ pub fn shove(hold: Hold) {
   unwind()
   if @is_closed { return skip_fall() }
   set_tables()
+
+  // The try joins the newest strip, so it has to be made with that strip's spring.
+  @saved.read_again()
   is_win = @round.is_won_by(hold)
   (@notes_before, @books_before) = (@saved.value, @saved_ledger.value)
   match @venue {
@@ -223,6 +228,13 @@ task follow_other_tabs {
     set_tables()
     @venue = :order(reached)
   }
+}
+
+// Another tab may change this round's spring, and the latest shove would then have landed otherwise.
+fn follow_spring() {
+  :round(number) = @venue else return
+  has_changed = @saved.value.entry(number).spring_steps != @notes_before.entry(number).spring_steps
+  if has_changed and @shown is not none { set_tables() }
 }
 
 // A button that's let go in another window is never reported.

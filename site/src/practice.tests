@@ -142,3 +142,66 @@ test "a saved spring that can't be offered gives way to the round's own" {
   expect spring(tab) == "" and buttons(tab) == ["Play again", "Next round"]
   expect pats(tab, number) == 2
 }
+
+test "a shove's picture and verdict go when another tab changes the spring, mid-fall or after" {
+  (pause, button) = (each(500ms, 5s), each("Stiffer spring", "Play again"))
+  (tab, other) = (open_round(1), open_round(1))
+  shove(tab, 1200ms)
+  tab.click("Stiffer spring")
+
+  // Each hold wins with this spring, and would lose with the one that follows.
+  hold_space(other, if button == "Play again" { 900ms } else { 1240ms })
+  wait(pause)
+  tab.click(button)
+  for _ in 0..2 {
+    expect spring(other) == if button == "Play again" { "" } else { "Spring +0.40 s" }
+    expect is_blank(other) and outcome(other).starts_with("Find a hold")
+    wait(5s)
+  }
+}
+
+test "another tab's try, or its spring in another round, leaves a fall alone" {
+  (tab, other) = (open_round(1), open_round(1))
+  shove(tab, 1200ms)
+  tab.click("Stiffer spring")
+  choose_round(other, 2)
+  shove(other, 2060ms)
+  hold_space(tab, 900ms)
+  other.click("Stiffer spring")
+  choose_round(other, 1)
+  hold_space(other, tap)
+  wait(5s)
+  expect outcome(tab) == "Butter side up! You held for 0.90 s." and pins(tab) == ["1", "2"]
+}
+
+const stiffened_elsewhere = `{"entries":[[1,{"tries":[5],"fewest_tries":1,"spring_steps":1}]]}`
+
+test "a shove lands by the round's newest spring, even if its tab hasn't heard of that" {
+  tab = open_round(1)
+  shove(tab, 1200ms)
+  tab.key_down("space")
+  tab.store(:unsent, "notebook", stiffened_elsewhere, is_heard: false)
+  wait(900ms)
+  tab.key_up("space")
+  expect spring(tab) == "Spring +0.20 s" and pins(tab) == ["1"]
+  wait(5s)
+  expect outcome(tab) == "Butter side up! You held for 0.90 s."
+  expect tab.texts(css(".pin.won")) == ["2"]
+}
+
+test "two tabs that both press the button take one step, and lose no try" {
+  tab = open_round(1)
+  shove(tab, 1200ms)
+  tab.store(:unsent, "notebook", stiffened_elsewhere, is_heard: false)
+  tab.click("Stiffer spring")
+  expect spring(tab) == "Spring +0.20 s" and pins(tab) == ["1"]
+}
+
+test "a stiffer spring still works if nothing can be saved" {
+  tab = open_round(1)
+  shove(tab, 1200ms)
+  tab.set_storage_full(true)
+  tab.click("Stiffer spring")
+  for time in [1400ms, 900ms] { shove(tab, time) }
+  expect spring(tab) == "Spring +0.20 s" and tab.texts(css(".victory h3")) == ["Saved in 2 tries"]
+}
