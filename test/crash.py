@@ -18,21 +18,27 @@ def play_again(browser):
     browser.evaluate("document.querySelector('.victory .ghost').click()")
 
 
+def stiffen(browser):
+    browser.evaluate("document.querySelector('.stiffen').click()")
+
+
 def open_service(browser):
     browser.evaluate("document.querySelector('[role=tab]:last-child').click()")
 
 
-# Each way to change a strip or a score, with the pins and the pats that it leaves.
+# Each way to change a strip or a score, with the spring's words, pins and pats that it leaves.
 steps = [
     (lambda browser: shove(browser, 0.21), ["1"], 0),
     (lambda browser: shove(browser, 1.21), ["1", "2"], 3),
+    (stiffen, ["Spring +0.20 s"], 3),
+    (lambda browser: shove(browser, 0.91), ["Spring +0.20 s", "1"], 3),
     (play_again, [], 3),
     (lambda browser: shove(browser, 0.21), ["1"], 3),
 ]
 
 
-def expect_kept(browser, pins, pats):
-    browser.expect_soon(".rounds .earned, .pin", [""] * pats + pins)
+def expect_kept(browser, texts, pats):
+    browser.expect_soon(".rounds .earned, .stiffness b, .pin", [""] * pats + texts)
 
 
 with chromium.device() as start:

@@ -44,6 +44,7 @@ def press_tab(browser):
 with chromium.device() as start, start() as browser:
     for tab, seconds, button in [
         (1, 1.20, ".victory .ghost"),  # Play again
+        (2, 2.06, ".victory .stiffen"),
         (3, 0.78, ".victory .primary"),  # Next round
         (10, 0.60, ".victory .primary"),  # Next order
     ]:

@@ -21,9 +21,9 @@ live saved_earlier = storage.slot("notebook", Notebook {})
 
 // A try is saved as it's made, so a reload can't take it back, and in the area that outlasts a
 // crash. Until its slices land, the page shows the notebook and the ledger from before it.
-live saved = storage.slot(
-  "notebook", @saved_earlier.value, area: :unsent, on.outside_change: follow_spring(),
-)
+live saved =
+  storage.slot("notebook", @saved_earlier.value, area: :unsent, on.outside_change: follow_spring())
+
 live saved_ledger = storage.slot("ledger", Ledger(), area: :unsent)
 var notes_before = Notebook {}
 var books_before = Ledger()
@@ -230,7 +230,7 @@ task follow_other_tabs {
   }
 }
 
-// Another tab may change this round's spring, and the latest shove would then have landed otherwise.
+// Another tab may change this round's spring, and the shove that's shown was made with the old one.
 fn follow_spring() {
   :round(number) = @venue else return
   has_changed = @saved.value.entry(number).spring_steps != @notes_before.entry(number).spring_steps
