@@ -4,7 +4,8 @@ import ./course
 import ./ledger { Ledger }
 import ./notebook { Entry, Notebook }
 import ./player {
-  choose_round, open_muted, open_service, outcome, serve, shove, standing, tap, winning_time,
+  choose_round, open_muted, open_service, outcome, serve, shove, spring, standing, tap,
+  winning_time,
 }
 
 with test_tabs
@@ -34,7 +35,8 @@ fn holds(outer: BoundingBox, inner: BoundingBox) -> Bool {
 fn expect_in_view(tab: BrowserTab, phone: Phone) {
   needed = boxes(
     tab,
-    ".scene, .track, .ruler, .outcome, .wind, .victory, .method, .specials, .shoves, h2, [role=tab]",
+    ".scene, .track, .ruler, .outcome, .wind, .victory, .method, .specials, .shoves, h2, [role=tab]"
+      + ", .stiffness b",
   )
 
   others = boxes(tab, "h1, header > button, .briefing p, .line p, .legend, .dial, .bill")
@@ -99,6 +101,62 @@ test "a phone shows all of every round, even beside the largest victory panel" {
     for phone in Phone.all {
       tab.resize(phone.width, phone.height)
       expect tab.is_visible("Replays are practice. Your score stays at 100.")
+      expect_in_view(tab, phone)
+      expect_legible(tab)
+    }
+  }
+}
+
+test "a phone shows each step's spring and the panel's three buttons, with all the rest" {
+  set_time_limit(120s)
+  (phone, (number, time)) = (each(Phone.all), each((1, 1200ms), (9, 1040ms)))
+  tab = open_muted(notebook: json.encode(Notebook { open_at: number }))
+  tab.set_frame_rate(2)
+  tab.resize(phone.width, phone.height)
+  places = boxes(tab, ".wind, .track")
+  shove(tab, time)
+  for steps in 1..=2 {
+    tab.click("Stiffer spring")
+    expect_in_view(tab, phone)
+    shove(tab, time - 200ms * steps)
+    expect spring(tab) == "Spring +0.{steps * 20} s" and boxes(tab, ".wind, .track") == places
+    expect tab.texts(css(".victory button")) == ["Play again", "Stiffer spring", "Next round"]
+    expect_in_view(tab, phone)
+    expect_legible(tab)
+    parts = boxes(tab, ".victory :is(h3, p, button)")
+    for i, part in parts {
+      expect holds(tab.bounding_box(css(".victory")), part)
+      expect not parts[..i].any(other => other.overlaps(part))
+    }
+  }
+}
+
+// The picture is at its widest with a round's stiffest spring.
+test "a phone shows all of every round with its stiffest spring" {
+  set_time_limit(180s)
+  first = each(0..10) * 10 + 1
+  var notebook = Notebook { open_at: first }, times = List<Duration>()
+  for number in first..first + 10 {
+    var stiffest = course.open(number)
+    var entry = Entry { tries: List.filled(10, 0), fewest_tries: 100 }
+    while stiffest.stiffened(1) is some(stiffer) {
+      stiffest = stiffer
+      entry.spring_steps += 1
+    }
+
+    notebook.entries[number] = entry
+    times.push(20ms * stiffest.window.first)
+  }
+
+  tab = open_muted(notebook: json.encode(notebook))
+  tab.set_frame_rate(1)
+  for i, time in times {
+    if i > 0 { tab.click("Next round") }
+    shove(tab, time)
+    expect (spring(tab) != "") == (notebook.entry(first + i).spring_steps > 0)
+    expect tab.is_visible("Replays are practice. Your score stays at 100.")
+    for phone in Phone.all {
+      tab.resize(phone.width, phone.height)
       expect_in_view(tab, phone)
       expect_legible(tab)
     }
