@@ -87,6 +87,13 @@ pub fn Notebook.stiffen(edit self, number: Int, steps: Steps) {
   claim every other: Int { other == number or @entry(other) == (old self).entry(other) }
   claim @open_at == old @open_at
 
+  // It changes no score, and no try with the new spring can, since the round already has one.
+  claim every other: Int {
+    @entry(other).fewest_tries == (old self).entry(other).fewest_tries
+  }
+
+  claim @entry(number).spring_steps == before.spring_steps or @has_won(number)
+
   if not @has_won(number) or steps != @entry(number).spring_steps + 1 { return }
   edit entry = @entries.get_or_insert(number, Entry {})
   entry.tries.clear()
