@@ -63,3 +63,63 @@ README.md names all of these but the last two.
   double taps on "See the bill". Round 9's practice win at the three phone sizes.
 
 I didn't try another browser, a real phone, a screen reader or the sounds, or run the gate.
+
+## 2027-01-08, a second review, of 3bde969
+
+Two small bugs, both seen in the built page, in Chromium. Neither costs a try or a score. The code
+hasn't changed since the review above, so its two bugs are still open, and they're worse than these.
+
+### Bugs
+
+**1. After a win, the falling butter takes presses that are meant for the victory panel's buttons.**
+- Input: at 360 by 640 with touch, win round 1 at 1.20 s. Tap the middle of "Next round" 1.30 s
+  after the panel appears, by when it has long stopped moving.
+- Right answer: round 2 opens. The butter is only decoration, and the button was pressed.
+- Seen: nothing happens, and the player has to tap again. Of 20 taps from 0.60 to 1.55 s, those at
+  1.25, 1.30 and 1.35 s were lost. With a mouse at 1280 by 800, so were clicks on "Play again" at
+  1.10 and 1.20 s. With reduced motion, where no butter falls, none of 40 presses was lost.
+
+**2. While a special is open, the chef's hat doesn't go to the first that you haven't won.**
+- Input: win rounds 9 and 10, at 0.94 and 0.70 s, and go on to round 11. Press "Previous special"
+  twice, and then the chef's hat.
+- Right answer: round 11. README.md says, with no exception, "The chef's hat goes to the first that
+  you haven't won".
+- Seen: round 9 stays open.
+
+### For the owner to decide
+
+README.md names none of these.
+- **On a phone, a swipe that starts on the wind button costs a shove.** The button spans the foot of
+  the upright screen, and README.md says to scroll down for the dial. A swipe of 200 px up from it
+  didn't scroll, and was a losing try at 0.16 s in service 1.
+- **A finger can't read an earlier try's hold.** At all three phone sizes, a tap, a second tap and a
+  long press on a pin show nothing. A mouse on the same pin shows "Try 1: 0.58 s".
+- **After a crash, a click as the page opens can lose wins for good.** I won round 1, waited 7 s,
+  won rounds 3 and 5, and killed the browser 4 s later. On reopening, a click on round 2's tab left
+  three of the nine pats, even after a reload. The click has to come within about 0.1 s of the page
+  being drawn, or 0.4 s with the processor slowed six times, so few people will meet it. Any later
+  click kept all nine.
+- **In a short laptop window, the wind button covers the outcome** until you scroll. That's so in
+  rounds 1 and 8 at 1280 by 550, and in round 1 at 1024 by 590. At 1280 by 550, round 1's slice also
+  lands partly off the screen.
+- **A long tooltip takes a press from the wind button.** With eight close tries in round 8, at 1280
+  by 800, the latest pin's tooltip covers the top of the button, and a hold there winds nothing.
+- **In high contrast (forced colors), earned pats show only on the open round's tab,** and not on
+  the victory panel or the other tabs. The legend's three swatches are all blank.
+- **On a touch screen, the first wind after the page opens has no ratchet sound.** Later ones do.
+
+### Tried, and found right
+
+- About 3,200 random steps that mixed the mouse, Space, Escape, Tab, the dial, the panels, the tabs
+  and reloads. Nothing panicked, and no score or spent shove was undone. The stamps and the results
+  agreed with golden/ at all 566 checks, and so did every saved score and served order.
+- All 92 specials, won in order. The slowest opened in 0.6 s. With 300 tries on a strip, a fall
+  still ran at 60 frames a second.
+- A round, a stiffer spring and an order with the storage full, and with it refused altogether.
+- A reload straight after a shove, also with the clock set back a day. Going Back to a cached page
+  after the service had moved on.
+- Space's and Enter's key repeat, the dial's last shove on a phone, dark mode and a tablet's size.
+- The sounds' loudness, as measured in the page during a wind and a release.
+
+I didn't try another browser, a real phone or a screen reader, or listen to the sounds.
+`stet release` passed, but I didn't run the gate or the scripts in test/.
