@@ -91,8 +91,18 @@ class Browser:
     def open(self, url):
         target = self.send("Target.createTarget", url="about:blank")
         self.session = self.send("Target.attachToTarget", **target, flatten=True)
-        self.send("Page.navigate", url=url)
+        self.url = url
+        self.reload()
+
+    def reload(self):
+        self.send("Page.navigate", url=self.url)
         self.expect_soon(".caption", ["Hold to wind"])
+
+    def resize(self, width, height):
+        self.send(
+            "Emulation.setDeviceMetricsOverride",
+            width=width, height=height, deviceScaleFactor=1, mobile=False,
+        )
 
     def evaluate(self, expression):
         reply = self.send("Runtime.evaluate", expression=expression, returnByValue=True)
@@ -116,6 +126,14 @@ class Browser:
             x=box["x"] + box["width"] / 2, y=box["y"] + box["height"] / 2,
             button=button, buttons=sum(BUTTON_BITS[name] for name in held),
         )
+
+    def click(self, selector):
+        self.mouse("mousePressed", selector, "left", {"left"}, time.time())
+        self.mouse("mouseReleased", selector, "left", set(), time.time())
+
+    def click_at(self, x, y):
+        for kind in ["mousePressed", "mouseReleased"]:
+            self.send("Input.dispatchMouseEvent", type=kind, x=x, y=y, button="left", clickCount=1)
 
     def key(self, kind, code, **details):
         self.send("Input.dispatchKeyEvent", type=kind, code=code, **{**KEYS[code], **details})
