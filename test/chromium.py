@@ -118,12 +118,15 @@ class Browser:
             assert time.monotonic() < deadline, f"{selector} shows {shown}, and not {expected}"
             time.sleep(0.02)
 
+    def middle(self, selector):
+        box = self.evaluate(f"document.querySelector({selector!r}).getBoundingClientRect().toJSON()")
+        return box["x"] + box["width"] / 2, box["y"] + box["height"] / 2
+
     def mouse(self, kind, selector, button, held, seconds):
         """An event carries its own time, so a hold is exact, however busy the machine is."""
-        box = self.evaluate(f"document.querySelector({selector!r}).getBoundingClientRect().toJSON()")
+        x, y = self.middle(selector)
         self.send(
-            "Input.dispatchMouseEvent", type=kind, timestamp=seconds, clickCount=1,
-            x=box["x"] + box["width"] / 2, y=box["y"] + box["height"] / 2,
+            "Input.dispatchMouseEvent", type=kind, timestamp=seconds, clickCount=1, x=x, y=y,
             button=button, buttons=sum(BUTTON_BITS[name] for name in held),
         )
 
@@ -134,6 +137,11 @@ class Browser:
     def click_at(self, x, y):
         for kind in ["mousePressed", "mouseReleased"]:
             self.send("Input.dispatchMouseEvent", type=kind, x=x, y=y, button="left", clickCount=1)
+
+    def touch(self, kind, point, seconds):
+        """One finger, which lifts from wherever it is."""
+        points = [] if kind == "touchEnd" else [{"x": point[0], "y": point[1]}]
+        self.send("Input.dispatchTouchEvent", type=kind, touchPoints=points, timestamp=seconds)
 
     def key(self, kind, code, **details):
         self.send("Input.dispatchKeyEvent", type=kind, code=code, **{**KEYS[code], **details})
