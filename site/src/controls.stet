@@ -1,7 +1,7 @@
 // The button that winds the pusher, and the line that says what came of it.
 import browser
 import ./game { Grip }
-import ./keys { is_shortcut }
+import ./keys { is_shortcut, time_of }
 import ./pusher { Hold, as_seconds, full_wind }
 import ./round { tally }
 import ./wording
@@ -17,7 +17,7 @@ fn is_ours(event: KeyEvent) -> Bool { not is_shortcut(event) or game.is_held_by(
 pub fn press_key(event: KeyEvent) {
   if not is_ours(event) { return }
   event.prevent_default()
-  if not event.repeat { game.press(grip(event), event.time_stamp) }
+  if not event.repeat { game.press(grip(event), time_of(event)) }
 }
 
 pub fn release_key(event: KeyEvent) {
@@ -25,7 +25,7 @@ pub fn release_key(event: KeyEvent) {
 
   // Space winds, so it mustn't also click whichever button has the focus.
   if event.key == " " { event.prevent_default() }
-  game.release(grip(event), event.time_stamp)
+  game.release(grip(event), time_of(event))
 }
 
 // While another of a mouse's buttons is down, the main one's press and release arrive as moves.
