@@ -10,6 +10,8 @@ import threading
 import time
 from contextlib import contextmanager
 
+PHONES = [(360, 640), (667, 375), (844, 390)]
+
 BUTTON_BITS = {"left": 1, "right": 2, "middle": 4}
 
 # By each key's code. The browser acts on a key only if it has its number and any text.
@@ -99,9 +101,11 @@ class Browser:
         self.expect_soon(".caption", ["Hold to wind"])
 
     def resize(self, width, height):
+        is_phone = (width, height) in PHONES
+        self.send("Emulation.setTouchEmulationEnabled", enabled=is_phone)
         self.send(
             "Emulation.setDeviceMetricsOverride",
-            width=width, height=height, deviceScaleFactor=1, mobile=False,
+            width=width, height=height, deviceScaleFactor=1, mobile=is_phone,
         )
 
     def evaluate(self, expression):
@@ -142,6 +146,10 @@ class Browser:
         """One finger, which lifts from wherever it is."""
         points = [] if kind == "touchEnd" else [{"x": point[0], "y": point[1]}]
         self.send("Input.dispatchTouchEvent", type=kind, touchPoints=points, timestamp=seconds)
+
+    def tap(self, point, began, seconds=0.06):
+        self.touch("touchStart", point, began)
+        self.touch("touchEnd", point, began + seconds)
 
     def key(self, kind, code, **details):
         self.send("Input.dispatchKeyEvent", type=kind, code=code, **{**KEYS[code], **details})
