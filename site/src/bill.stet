@@ -1,6 +1,7 @@
 // The bill, which shows once a service is over.
 import icons { Icon }
 import ./billing
+import ./controls
 import ./game
 import ./ledger { Order }
 import ./menu { Place, last_service }
@@ -19,7 +20,8 @@ pub view Bill(place: Place) {
   live found = billing.bill(game.books, place.service)
 
   // On a phone, the next order is a screen above the bill.
-  fn start_next_service() {
+  fn start_next_service(click: PointerEvent) {
+    controls.ignore_double_tap(click)
     Window.scroll("html", 0, 0)
     game.move_on(place)
   }
@@ -31,7 +33,7 @@ pub view Bill(place: Place) {
       <h3>"The bill"</h3>
       if bill.is_new_best { <strong class="new-best">"New best!"</strong> }
       if place.service < last_service {
-        <button class="primary" on.click={start_next_service()}>
+        <button class="primary" on.click={start_next_service(event)}>
           "Next service" <Icon name={icons.arrow_right}/>
         </button>
       }

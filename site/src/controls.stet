@@ -28,13 +28,27 @@ pub fn release_key(event: KeyEvent) {
   game.release(grip(event), time_of(event))
 }
 
+// The second tap of a double tap on "Next service" may land on a button that shoves.
+const double_tap_ms = 500.0
+var ignores_taps_until: F64? = none
+
+pub fn ignore_double_tap(first: PointerEvent) {
+  @ignores_taps_until = first.time_stamp + double_tap_ms
+}
+
+fn is_ignored(began_ms: F64) -> Bool { @ignores_taps_until is some(until) and began_ms <= until }
+
+fn press_pointer(event: PointerEvent) {
+  if not is_ignored(event.time_stamp) { game.press(:pointer(event.id), event.time_stamp) }
+}
+
 // While another of a mouse's buttons is down, the main one's press and release arrive as moves.
 fn follow_main_button(event: PointerEvent) {
   if event.touch or event.button != 0 { return }
   buttons = browser.event_of(event.handle)?.as<MouseEvent>()?.buttons
     else panic("a pointer's event has buttons")
   if buttons % 2 == 1 {
-    game.press(:pointer(event.id), event.time_stamp)
+    press_pointer(event)
   } else {
     game.release(:pointer(event.id), event.time_stamp)
   }
@@ -49,7 +63,7 @@ pub view WindButton() {
     class.held={game.is_winding}
     aria-label="Hold to wind"
     aria-disabled={game.looks_closed}
-    on.pointerdown={if event.button == 0 { game.press(:pointer(event.id), event.time_stamp) }}
+    on.pointerdown={if event.button == 0 { press_pointer(event) }}
     on.pointermove={follow_main_button(event)}
     on.pointerup={game.release(:pointer(event.id), event.time_stamp)}
     on.pointercancel={game.let_slip(:pointer(event.id))}
@@ -81,6 +95,15 @@ pub view WindButton() {
 pub view Dial() {
   var hold: Hold = 25
 
+  // A click comes as its press ends, so this has when the press began.
+  var pressed_ms: F64? = none
+
+  fn shove(click: PointerEvent) {
+    began_ms = @pressed_ms.take() else click.time_stamp
+    is_by_key = click.click_count == 0
+    if is_by_key or not is_ignored(began_ms) { game.shove(@hold) }
+  }
+
   <details class="dial">
     <summary>"Hard to hold a button? Use the dial"</summary>
     <div class="row">
@@ -95,7 +118,8 @@ pub view Dial() {
       // The browser would click this for a shortcut such as Ctrl+Space, which mustn't cost a try.
       <button
         aria-disabled={game.looks_closed}
-        on.click={game.shove(@hold)}
+        on.pointerdown={@pressed_ms = event.time_stamp}
+        on.click={shove(event)}
         on.keyup={if event.key == " " { event.prevent_default() }}
       >
         "Shove at {as_seconds(@hold)}"
