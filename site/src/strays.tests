@@ -2,7 +2,7 @@
 import json
 import test_tabs { BrowserTab, css, wait }
 import ./ledger { Order }
-import ./player { open_service, pins, standing }
+import ./player { open_muted, open_service, outcome, pins, standing }
 
 with test_tabs
 
@@ -61,4 +61,41 @@ test "for half a second after \"Next service\", a key can begin a try and a poin
     expect standing(tab) == "Service 2, order 1 of 5: {24 - tries} shoves left"
     expect pins(tab).size == tries
   }
+}
+
+// A path is in pixels from where the finger touched.
+fn touch_along(tab: BrowserTab, path: [(F64, F64)], time: Duration) {
+  tab.finger_down("Hold to wind", 100.0, 25.0)
+  for (x, y) in path { tab.finger_move("Hold to wind", 100.0 + x, 25.0 + y) }
+  wait(time)
+  tab.finger_up()
+  wait(5s)
+}
+
+test "on a phone, a swipe from the wind button costs no shove, and a finger that wobbles still shoves" {
+  set_time_limit(120s)
+  (width, height) = each((360, 640), (667, 375), (844, 390))
+  tab = open_muted(has_touch_screen: true)
+  tab.set_frame_rate(2)
+  tab.resize(width, height)
+  tab.tap("Service")
+  touch_along(tab, [(0.0, -200.0)], 200ms)
+  touch_along(tab, [(60.0, 0.0), (0.0, 0.0)], 600ms)
+  expect standing(tab) == "Service 1, order 1 of 5: 24 shoves left" and pins(tab) == []
+  touch_along(tab, [(30.0, 0.0)], 600ms)
+  expect tab.texts(css(".victory h3, .shoves")) == ["Served in 1 try", "23 shoves left"]
+}
+
+test "a mouse can go as far as it likes" {
+  tab = open_muted()
+  tab.set_frame_rate(2)
+  tab.resize(1280, 800)
+  tab.point_at("Hold to wind", 100.0, 25.0)
+  tab.pointer_down()
+  tab.point_at("Hold to wind", 100.0, -175.0)
+  wait(1200ms)
+  tab.pointer_up()
+  wait(5s)
+  expect outcome(tab) == "Butter side up! You held for 1.20 s." and pins(tab) == ["1"]
+  expect tab.count(css(".victory .earned")) == 3
 }
