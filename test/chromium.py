@@ -76,8 +76,15 @@ class Browser:
         self.process.wait()
 
     def send(self, method, **params):
+        self.post(method, **params)
+        return self.answer()
+
+    def post(self, method, **params):
+        """Doesn't wait, so each call needs a later one of `answer`."""
         message = {"id": 1, "method": method, "params": params, **self.session}
         self.process.stdin.write(json.dumps(message).encode() + b"\0")
+
+    def answer(self):
         while True:
             while b"\0" not in self.unread:
                 chunk = self.process.stdout.read(65536)

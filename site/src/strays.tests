@@ -1,5 +1,6 @@
 // Presses that aren't meant as shoves.
 import json
+import random
 import test_tabs { BrowserTab, css, wait }
 import ./ledger { Order }
 import ./player { open_muted, open_service, outcome, pins, standing }
@@ -98,4 +99,52 @@ test "a mouse can go as far as it likes" {
   wait(5s)
   expect outcome(tab) == "Butter side up! You held for 1.20 s." and pins(tab) == ["1"]
   expect tab.count(css(".victory .earned")) == 3
+}
+
+test "a touch is a try just if its finger is never more than 40 px from where it touched" {
+  set_time_limit(120s)
+  tab = open_muted(has_touch_screen: true)
+  tab.set_frame_rate(1)
+  tab.resize(360, 640)
+  var rng = random.new(1), tries = 0
+  var paths: List<List<(Int, Int)>> = [[(40, 0)], [(41, 0)], [(-24, -32)], [(-29, -29)], [(0, -41)]]
+  for _ in 0..12 {
+    paths.push(List.filled_by(1 + rng.below(3), _ => (rng.below(81) - 40, rng.below(61) - 40)))
+  }
+
+  for path in paths {
+    touch_along(tab, path.map(((x, y)) => (F64(x), F64(y))), 300ms)
+    if path.all(((x, y)) => x * x + y * y <= 40 * 40) { tries += 1 }
+    expect pins(tab).size == tries
+  }
+
+  expect 5 <= tries <= paths.size - 5
+}
+
+test "a swipe unwinds at once, and only a wind that its own finger began" {
+  set_time_limit(120s)
+  tab = open_muted(has_touch_screen: true)
+  tab.set_frame_rate(2)
+  tab.finger_down("Hold to wind", 100.0, 25.0)
+  tab.finger_move("Hold to wind", 100.0, -25.0)
+  expect tab.texts(css(".caption")) == ["Hold to wind"]
+
+  // The finger that swiped is still down, and goes on moving. A third touches far from the second.
+  is_by_space = each(true, false)
+  if is_by_space {
+    tab.key_down("space")
+  } else {
+    tab.finger_down("Hold to wind", 200.0, 25.0, finger: 2)
+  }
+
+  wait(400ms)
+  tab.finger_move("Hold to wind", 100.0, -100.0)
+  tab.finger_up()
+  tab.finger_down("Hold to wind", 20.0, 25.0, finger: 3)
+  if not is_by_space { tab.finger_move("Hold to wind", 230.0, 25.0, finger: 2) }
+  wait(405ms)
+  if is_by_space { tab.key_up("space") } else { tab.finger_up(finger: 2) }
+  tab.finger_up(finger: 3)
+  wait(5s)
+  expect outcome(tab) == "Butter side down. You held for 0.80 s." and pins(tab) == ["1"]
 }
