@@ -38,20 +38,43 @@ pub fn ignore_double_tap(first: PointerEvent) {
 
 fn is_ignored(began_ms: F64) -> Bool { @ignores_taps_until is some(until) and began_ms <= until }
 
+// A finger that gets more than this many pixels from where it touched is swiping, and not winding.
+const swipe_px = 40.0
+var touched_at = (0.0, 0.0)
+
 fn press_pointer(event: PointerEvent) {
-  if not is_ignored(event.time_stamp) { game.press(:pointer(event.id), event.time_stamp) }
+  if game.is_winding or is_ignored(event.time_stamp) { return }
+  @touched_at = (event.client_x, event.client_y)
+  game.press(:pointer(event.id), event.time_stamp)
+}
+
+fn release_pointer(event: PointerEvent) {
+  follow_finger(event)
+  game.release(:pointer(event.id), event.time_stamp)
+}
+
+fn follow_finger(event: PointerEvent) {
+  if event.touch and path_of(event).any(((x, y)) => is_swipe(x, y)) {
+    game.let_slip(:pointer(event.id))
+  }
+}
+
+fn is_swipe(x: F64, y: F64) -> Bool { (x - @touched_at.0).hypot(y - @touched_at.1) > swipe_px }
+
+// A busy page hears of several moves in one event.
+fn path_of(event: PointerEvent) -> List<(F64, F64)> {
+  own = browser.event_of(event.handle)?.as<browser.PointerEvent>()
+    else panic("it's a pointer's event")
+  moves = if own.supports("getCoalescedEvents") { own.get_coalesced_events() } else { [] }
+  moves.map(move => (move.client_x, move.client_y)) + [(event.client_x, event.client_y)]
 }
 
 // While another of a mouse's buttons is down, the main one's press and release arrive as moves.
 fn follow_main_button(event: PointerEvent) {
-  if event.touch or event.button != 0 { return }
+  if event.button != 0 { return }
   buttons = browser.event_of(event.handle)?.as<MouseEvent>()?.buttons
     else panic("a pointer's event has buttons")
-  if buttons % 2 == 1 {
-    press_pointer(event)
-  } else {
-    game.release(:pointer(event.id), event.time_stamp)
-  }
+  if buttons % 2 == 1 { press_pointer(event) } else { release_pointer(event) }
 }
 
 pub view WindButton() {
@@ -64,8 +87,8 @@ pub view WindButton() {
     aria-label="Hold to wind"
     aria-disabled={game.looks_closed}
     on.pointerdown={if event.button == 0 { press_pointer(event) }}
-    on.pointermove={follow_main_button(event)}
-    on.pointerup={game.release(:pointer(event.id), event.time_stamp)}
+    on.pointermove={if event.touch { follow_finger(event) } else { follow_main_button(event) }}
+    on.pointerup={release_pointer(event)}
     on.pointercancel={game.let_slip(:pointer(event.id))}
     on.contextmenu.prevent={}
     on.keydown={if event.key == "Enter" { press_key(event) }}
