@@ -7,9 +7,8 @@ from pathlib import Path
 sys.path.append(str(Path(__file__).parent.parent / "test"))
 import chromium
 
-with chromium.device() as start, start() as browser:
+with chromium.device() as start, start(slowed=6) as browser:
     browser.click("[role=tab]:nth-child(8)")
-    browser.send("Emulation.setCPUThrottlingRate", rate=6)
     for _ in range(10):
         browser.reload()
         began = time.time()

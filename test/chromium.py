@@ -31,17 +31,20 @@ class QuietHandler(http.server.SimpleHTTPRequestHandler):
 
 @contextmanager
 def device():
-    """Gives a function that starts a Browser on the game. Every start has the same storage."""
+    """Gives a function that starts a Browser on the game. Every start has the same storage.
+
+    It takes any JavaScript that's to run before the page's own, and how many times to slow it.
+    """
     handler = functools.partial(QuietHandler, directory=os.environ["SITE"])
     server = http.server.ThreadingHTTPServer(("127.0.0.1", 0), handler)
     threading.Thread(target=server.serve_forever, daemon=True).start()
     with tempfile.TemporaryDirectory(prefix="toast-", ignore_cleanup_errors=True) as profile:
 
         @contextmanager
-        def start():
+        def start(script="", slowed=1):
             browser = Browser(profile)
             try:
-                browser.open(f"http://127.0.0.1:{server.server_port}/")
+                browser.open(f"http://127.0.0.1:{server.server_port}/", script, slowed)
                 yield browser
             finally:
                 browser.kill()
@@ -97,15 +100,19 @@ class Browser:
                 assert "error" not in reply, reply
                 return reply["result"]
 
-    def open(self, url):
+    def open(self, url, script, slowed):
         target = self.send("Target.createTarget", url="about:blank")
         self.session = self.send("Target.attachToTarget", **target, flatten=True)
         self.url = url
-        self.reload()
+        self.send("Page.enable")
+        self.send("Emulation.setCPUThrottlingRate", rate=slowed)
+        self.reload(script)
 
-    def reload(self):
+    def reload(self, script=""):
+        added = self.send("Page.addScriptToEvaluateOnNewDocument", source=script)
         self.send("Page.navigate", url=self.url)
         self.expect_soon(".caption", ["Hold to wind"])
+        self.send("Page.removeScriptToEvaluateOnNewDocument", **added)
 
     def resize(self, width, height):
         is_phone = (width, height) in PHONES
@@ -122,6 +129,9 @@ class Browser:
 
     def texts(self, selector):
         return self.evaluate(f"[...document.querySelectorAll({selector!r})].map(e => e.textContent)")
+
+    def pins(self):
+        return self.evaluate("[...document.querySelectorAll('.pin')].map(pin => pin.dataset.tip)")
 
     def expect_soon(self, selector, expected):
         deadline = time.monotonic() + 20
@@ -157,6 +167,12 @@ class Browser:
     def tap(self, point, began, seconds=0.06):
         self.touch("touchStart", point, began)
         self.touch("touchEnd", point, began + seconds)
+
+    def shove(self, seconds):
+        """Holds Space for this long, without taking that long."""
+        began = time.time()
+        self.key("keyDown", "Space", timestamp=began)
+        self.key("keyUp", "Space", timestamp=began + seconds + 0.01)
 
     def key(self, kind, code, **details):
         self.send("Input.dispatchKeyEvent", type=kind, code=code, **{**KEYS[code], **details})

@@ -13,9 +13,7 @@ STANDING = ".briefing h2, .shoves, .pin"
 def run_out_of_shoves(browser):
     """One more press than there are shoves cuts the last fall short."""
     for _ in range(25):
-        began = time.time() - 0.11
-        browser.key("keyDown", "Space", timestamp=began)
-        browser.key("keyUp", "Space", timestamp=began + 0.11)
+        browser.shove(0.10)
 
     browser.expect_soon(".bill button", ["Next service"])
 
