@@ -35,6 +35,8 @@ main {
   padding: 1rem 1.5rem 1.25rem;
 }
 
+.opening { padding-top: 40dvh; color: var(--faint-ink); text-align: center }
+
 main > header { display: flex; flex-wrap: wrap; align-items: center; gap: .4rem .8rem }
 
 h1 {

@@ -11,6 +11,14 @@ import ./sound { SoundButton }
 import ./toast { Side }
 
 view Page() {
+  if game.is_ready {
+    <Laboratory/>
+  } else {
+    <p class="opening" role="status">"Setting the tables…"</p>
+  }
+}
+
+view Laboratory() {
   // The panel gets the focus from a button in it that has gone, and any key then makes a browser
   // frame it. That's wanted for Tab, but not for a wind.
   var is_tabbing = false

@@ -30,6 +30,10 @@ var books_before = Ledger()
 pub live notes = if @is_falling { @notes_before } else { @saved.value }
 pub live books = if @is_falling { @books_before } else { @saved_ledger.value }
 
+// What a crash took is put back a moment after the page opens, and a save before then would take
+// its place. So the page has nothing to press until this is true.
+pub var is_ready = false
+
 live opens_at_service = storage.slot("opens_at_service", false)
 
 pub var venue: Venue = if @opens_at_service.value {
@@ -216,6 +220,21 @@ task follow_wind {
     now_ms = await Window.next_frame()
     if @wind is some(wind) { @wound = wind.hold_at(now_ms) }
   }
+}
+
+// Nothing says when the saves are back, or that none were lost. But Storage does its slow work in
+// order, so it answers about a file only after that. It doesn't matter that there's no such file.
+task wait_for_saves {
+  _ = await Storage.get_file("any")
+  @is_ready = true
+}
+
+// A browser whose storage never answers can still play.
+task stop_waiting_for_saves {
+  run while not @is_ready
+
+  await sleep(10s)
+  @is_ready = true
 }
 
 // Another tab may finish the order that's open here, or move on from it.
