@@ -17,6 +17,7 @@
   background: var(--butter);
   box-shadow: inset 0 -3px #e0a500;
   animation: tumble 1.5s ease-in;
+  pointer-events: none;
 }
 
 .confetti:nth-of-type(3n) { scale: .7; animation-duration: 2s }
