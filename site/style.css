@@ -35,7 +35,7 @@ main {
   padding: 1rem 1.5rem 1.25rem;
 }
 
-.opening { padding-top: 40dvh; color: var(--faint-ink); text-align: center }
+.opening { display: grid; place-content: center; height: 100dvh; color: var(--faint-ink) }
 
 main > header { display: flex; flex-wrap: wrap; align-items: center; gap: .4rem .8rem }
 
