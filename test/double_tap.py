@@ -9,6 +9,9 @@ import chromium
 
 STANDING = ".briefing h2, .shoves, .pin"
 
+# How many seconds after the first each comes, and the shoves and pins that it leaves.
+SECOND_TAPS = [(0.15, ["24 shoves left"]), (1, ["23 shoves left", "1"])]
+
 
 def run_out_of_shoves(browser):
     """One more press than there are shoves cuts the last fall short."""
@@ -29,7 +32,7 @@ for phone in chromium.PHONES:
     with chromium.device() as start, start() as browser:
         browser.resize(*phone)
         browser.click("[role=tab]:last-child")
-        for service, pause, left in [(2, 0.15, ["24 shoves left"]), (3, 1, ["23 shoves left", "1"])]:
+        for service, (pause, left) in enumerate(SECOND_TAPS, start=2):
             run_out_of_shoves(browser)
             spot = scroll_next_service_to_wind_button(browser)
             title, began = f"Service {service}, order 1 of 5", time.time()

@@ -15,8 +15,7 @@ FRAMED = """[...document.querySelectorAll(":focus-within")]
 
 def click(browser, selector):
     browser.evaluate(f"document.querySelector({selector!r}).scrollIntoView({{block: 'nearest'}})")
-    browser.mouse("mousePressed", selector, "left", {"left"}, time.time())
-    browser.mouse("mouseReleased", selector, "left", set(), time.time())
+    browser.click(selector)
 
 
 def hold_space(browser, seconds):

@@ -60,7 +60,8 @@ for opens_at, delay_ms in product([1, 10], [0, 3000]):
             browser.shove(seconds)
 
         time.sleep(1)
-        browser.reload(ROLL_BACK % json.dumps(earlier) + SLOW_DATABASE % delay_ms + PRESS_EVERYTHING)
+        crash = ROLL_BACK % json.dumps(earlier)
+        browser.reload(crash + SLOW_DATABASE % delay_ms + PRESS_EVERYTHING)
         time.sleep(delay_ms / 1000 + 1)
         browser.reload()
         choose(browser, 10)
@@ -68,5 +69,6 @@ for opens_at, delay_ms in product([1, 10], [0, 3000]):
         # The presses that came once the page was ready are tries like any others.
         pins = browser.pins()
         kept = browser.texts(".rounds .earned, .shoves"), pins[:4]
-        right = [""] * 9 + [f"{24 - len(pins)} shoves left"], [f"Try {i}: 0.10 s" for i in range(1, 5)]
+        first_tries = [f"Try {i + 1}: 0.10 s" for i in range(4)]
+        right = [""] * 9 + [f"{24 - len(pins)} shoves left"], first_tries
         assert kept == right, f"it kept {kept}, with {opens_at=} and {delay_ms=}"

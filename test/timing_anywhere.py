@@ -65,6 +65,6 @@ with chromium.device() as start, start() as browser:
         hold(enter, button, focus_at_release)
 
     browser.expect_soon(".pin", [str(i + 1) for i in range(len(tips))])
-    shown = browser.pins()
-    wrong = [f"{what}: {tip}, not {right}" for (what, right), tip in zip(tips, shown) if tip != right]
+    pairs = zip(tips, browser.pins())
+    wrong = [f"{what}: {tip}, not {right}" for (what, right), tip in pairs if tip != right]
     assert not wrong, f"{len(wrong)} of {len(tips)} holds were mistimed, such as {wrong[0]}"

@@ -18,7 +18,7 @@ table Shover | is_by_pointer: Bool {
   dial_enter | false
 }
 
-// The presses that last end well over half a second after they begin.
+// Some presses last a second, since what counts is when they begin.
 fn Shover.shove(self, tab: BrowserTab) {
   dial = css(".dial button")
   match self {
@@ -73,7 +73,7 @@ fn touch_along(tab: BrowserTab, path: [(F64, F64)], time: Duration) {
   wait(5s)
 }
 
-test "on a phone, a swipe from the wind button costs no shove, and a finger that wobbles still shoves" {
+test "on a phone, a swipe from the wind button costs no shove, and a wobble still shoves" {
   set_time_limit(120s)
   (width, height) = each((360, 640), (667, 375), (844, 390))
   tab = open_muted(has_touch_screen: true)
