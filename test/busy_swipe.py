@@ -6,10 +6,11 @@ A page test's moves are never merged.
 import time
 
 import chromium
+from player import SERVICE, choose
 
 with chromium.device() as start, start() as browser:
     browser.resize(360, 640)
-    browser.click("[role=tab]:last-child")
+    choose(browser, SERVICE)
     x, y = browser.middle(".wind")
     for reach, left in [(60, "24 shoves left"), (30, "23 shoves left")]:
         began = time.time()

@@ -1,4 +1,4 @@
-"""Drives the built site in Chromium, for what a page test can't do."""
+"""Drives the built site in Chromium, for what a page test can't do. player.py plays the game."""
 import functools
 import http.server
 import json
@@ -130,9 +130,6 @@ class Browser:
     def texts(self, selector):
         return self.evaluate(f"[...document.querySelectorAll({selector!r})].map(e => e.textContent)")
 
-    def pins(self):
-        return self.evaluate("[...document.querySelectorAll('.pin')].map(pin => pin.dataset.tip)")
-
     def expect_soon(self, selector, expected):
         deadline = time.monotonic() + 20
         while (shown := self.texts(selector)) != expected:
@@ -151,7 +148,20 @@ class Browser:
             button=button, buttons=sum(BUTTON_BITS[name] for name in held),
         )
 
+    def focus(self, selector, index=0):
+        """The body can't take the focus, so choosing it leaves nothing focused."""
+        self.evaluate("document.activeElement.blur()")
+        self.evaluate(f"document.querySelectorAll({selector!r})[{index}].focus()")
+
     def click(self, selector):
+        """Uses the mouse, once the element has stopped sliding in and has been scrolled to."""
+        self.evaluate(f"""{{
+            const element = document.querySelector({selector!r})
+            for (const animation of document.getAnimations()) {{
+                if (animation.effect.target.contains(element)) animation.finish()
+            }}
+            element.scrollIntoView({{block: "nearest", behavior: "instant"}})
+        }}""")
         self.mouse("mousePressed", selector, "left", {"left"}, time.time())
         self.mouse("mouseReleased", selector, "left", set(), time.time())
 
@@ -167,12 +177,6 @@ class Browser:
     def tap(self, point, began, seconds=0.06):
         self.touch("touchStart", point, began)
         self.touch("touchEnd", point, began + seconds)
-
-    def shove(self, seconds):
-        """Holds Space for this long, without taking that long."""
-        began = time.time()
-        self.key("keyDown", "Space", timestamp=began)
-        self.key("keyUp", "Space", timestamp=began + seconds + 0.01)
 
     def key(self, kind, code, **details):
         self.send("Input.dispatchKeyEvent", type=kind, code=code, **{**KEYS[code], **details})

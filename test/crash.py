@@ -3,37 +3,19 @@
 import time
 
 import chromium
+from player import SERVICE, choose, mouse, shove
 
 # Chromium keeps ordinary storage in memory for at least five seconds.
 SECONDS_TO_CRASH = 4
 
-
-def shove(browser, seconds):
-    began = time.time()
-    browser.mouse("mousePressed", ".wind", "left", {"left"}, began)
-    browser.mouse("mouseReleased", ".wind", "left", set(), began + seconds)
-
-
-def play_again(browser):
-    browser.evaluate("document.querySelector('.victory .ghost').click()")
-
-
-def stiffen(browser):
-    browser.evaluate("document.querySelector('.stiffen').click()")
-
-
-def open_service(browser):
-    browser.evaluate("document.querySelector('[role=tab]:last-child').click()")
-
-
 # Each way to change a strip or a score, with the spring's words, pins and pats that it leaves.
 steps = [
-    (lambda browser: shove(browser, 0.21), ["1"], 0),
-    (lambda browser: shove(browser, 1.21), ["1", "2"], 3),
-    (stiffen, ["Spring +0.20 s"], 3),
-    (lambda browser: shove(browser, 0.91), ["Spring +0.20 s", "1"], 3),
-    (play_again, [], 3),
-    (lambda browser: shove(browser, 0.21), ["1"], 3),
+    (lambda browser: shove(browser, 0.20, by=mouse), ["1"], 0),
+    (lambda browser: shove(browser, 1.20, by=mouse), ["1", "2"], 3),
+    (lambda browser: browser.click(".stiffen"), ["Spring +0.20 s"], 3),
+    (lambda browser: shove(browser, 0.90, by=mouse), ["Spring +0.20 s", "1"], 3),
+    (lambda browser: browser.click(".victory .ghost"), [], 3),  # Play again
+    (lambda browser: shove(browser, 0.20, by=mouse), ["1"], 3),
 ]
 
 
@@ -53,11 +35,11 @@ with chromium.device() as start:
 
     with start() as browser:
         expect_kept(browser, *kept)
-        open_service(browser)
-        shove(browser, 0.11)
+        choose(browser, SERVICE)
+        shove(browser, 0.10, by=mouse)
         time.sleep(SECONDS_TO_CRASH)
 
     # Nor does a crash give a shove back.
     with start() as browser:
-        open_service(browser)
+        choose(browser, SERVICE)
         browser.expect_soon(".shoves, .pin", ["23 shoves left", "1"])

@@ -3,6 +3,7 @@
 import time
 
 import chromium
+from player import choose, shove
 
 CLICK_AT_ONCE = """
     new MutationObserver((_, observer) => {
@@ -19,11 +20,11 @@ for slowed in [1, 6]:
     with chromium.device() as start:
         with start() as browser:
             # After seven seconds, Chromium has put the first win on the disk, but not the others.
-            browser.shove(1.20)
+            shove(browser, 1.20)
             time.sleep(7)
             for number, seconds in [(3, 0.70), (5, 1.36)]:
-                browser.click(f"[role=tab]:nth-child({number})")
-                browser.shove(seconds)
+                choose(browser, number)
+                shove(browser, seconds)
 
             time.sleep(4)
 

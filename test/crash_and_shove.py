@@ -3,6 +3,7 @@
 import time
 
 import chromium
+from player import SERVICE, choose, expect_tries, shove
 
 HOLD_AT_ONCE = """
     new MutationObserver((_, observer) => {
@@ -19,11 +20,11 @@ HOLD_AT_ONCE = """
 with chromium.device() as start:
     with start() as browser:
         # After seven seconds, Chromium has put the first try on the disk, but not the others.
-        browser.click("[role=tab]:last-child")
-        browser.shove(0.10)
+        choose(browser, SERVICE)
+        shove(browser, 0.10)
         time.sleep(7)
         for _ in range(3):
-            browser.shove(0.10)
+            shove(browser, 0.10)
 
         time.sleep(4)
 
@@ -31,5 +32,4 @@ with chromium.device() as start:
         time.sleep(2)
         browser.reload()
         browser.expect_soon(".shoves", ["19 shoves left"])
-        tips = [f"Try {i + 1}: {seconds:.2f} s" for i, seconds in enumerate([0.10] * 4 + [0.20])]
-        assert browser.pins() == tips, f"the pins say {browser.pins()}"
+        expect_tries(browser, [0.10] * 4 + [0.20])

@@ -6,6 +6,7 @@ A page test can't tap the same spot of the screen twice, whatever has come to be
 import time
 
 import chromium
+from player import SERVICE, choose, shove
 
 STANDING = ".briefing h2, .shoves, .pin"
 
@@ -16,7 +17,7 @@ SECOND_TAPS = [(0.15, ["24 shoves left"]), (1, ["23 shoves left", "1"])]
 def run_out_of_shoves(browser):
     """One more press than there are shoves cuts the last fall short."""
     for _ in range(25):
-        browser.shove(0.10)
+        shove(browser, 0.10)
 
     browser.expect_soon(".bill button", ["Next service"])
 
@@ -31,7 +32,7 @@ def scroll_next_service_to_wind_button(browser):
 for phone in chromium.PHONES:
     with chromium.device() as start, start() as browser:
         browser.resize(*phone)
-        browser.click("[role=tab]:last-child")
+        choose(browser, SERVICE)
         for service, (pause, left) in enumerate(SECOND_TAPS, start=2):
             run_out_of_shoves(browser)
             spot = scroll_next_service_to_wind_button(browser)

@@ -6,6 +6,7 @@ A page test's clock doesn't move the page's animations.
 import time
 
 import chromium
+from player import SERVICE, choose, shove
 
 # The panel has come to rest by the first of these, and the butter has gone by the last.
 MOMENTS_MS = list(range(600, 3001, 50))
@@ -25,7 +26,7 @@ BUTTER_HEIGHT = "document.querySelector('.confetti').getBoundingClientRect().y"
 
 def win(browser, seconds):
     """Wins, and stops the animations so that each moment of them can be tried."""
-    browser.shove(seconds)
+    shove(browser, seconds)
     browser.expect_soon(".confetti", [""] * 36)
     browser.evaluate("(animations = document.getAnimations()).forEach(a => a.pause())")
 
@@ -62,11 +63,11 @@ with chromium.device() as start, start() as browser:
     browser.expect_soon(".pin, .victory", [])
 
 # The panels of a round, an order, and a service that's won with its last shove.
-for tab, losses, seconds in [(1, 0, 1.20), (10, 0, 0.60), (10, 23, 0.60)]:
+for tab, losses, seconds in [(1, 0, 1.20), (SERVICE, 0, 0.60), (SERVICE, 23, 0.60)]:
     with chromium.device() as start, start() as browser:
-        browser.click(f"[role=tab]:nth-child({tab})")
+        choose(browser, tab)
         for _ in range(losses):
-            browser.shove(0.10)
+            shove(browser, 0.10)
 
         win(browser, seconds)
         expect_buttons_clear(browser)

@@ -3,9 +3,8 @@
 
 A page test can't read an outline.
 """
-import time
-
 import chromium
+from player import SERVICE, choose, holding, shove
 
 FRAMED = """[...document.querySelectorAll(":focus-within")]
     .filter(e => getComputedStyle(e).outlineStyle != "none")
@@ -13,25 +12,13 @@ FRAMED = """[...document.querySelectorAll(":focus-within")]
 """
 
 
-def click(browser, selector):
-    browser.evaluate(f"document.querySelector({selector!r}).scrollIntoView({{block: 'nearest'}})")
-    browser.click(selector)
-
-
-def hold_space(browser, seconds):
+def framed_by_space(browser):
     """Gives what's framed while the key is down, and then once it's up."""
-    began = time.time()
-    browser.key("keyDown", "Space", timestamp=began)
-    browser.expect_soon(".advice", ["Let go to shove"])
-    framed = browser.evaluate(FRAMED)
-    browser.key("keyUp", "Space", timestamp=began + seconds + 0.01)
+    with holding(browser, 0.10):
+        browser.expect_soon(".advice", ["Let go to shove"])
+        framed = browser.evaluate(FRAMED)
+
     return framed + browser.evaluate(FRAMED)
-
-
-def win(browser, seconds):
-    hold_space(browser, seconds)
-    browser.expect_soon(".pin.won", ["1"])
-    browser.evaluate("document.querySelector('.victory').getAnimations().forEach(a => a.finish())")
 
 
 def press_tab(browser):
@@ -45,17 +32,18 @@ with chromium.device() as start, start() as browser:
         (1, 1.20, ".victory .ghost"),  # Play again
         (2, 2.06, ".victory .stiffen"),
         (3, 0.78, ".victory .primary"),  # Next round
-        (10, 0.60, ".victory .primary"),  # Next order
+        (SERVICE, 0.60, ".victory .primary"),  # Next order
     ]:
         # Tab frames each of its stops, and the game is one of them.
-        click(browser, f"[role=tab]:nth-child({tab})")
+        choose(browser, tab)
         stops = [press_tab(browser) for _ in range(3)]
         assert stops == [["Mute"], ["tabpanel"], ["Hold to wind"]], f"Tab framed {stops}"
 
-        win(browser, seconds)
-        click(browser, button)
+        shove(browser, seconds)
+        browser.expect_soon(".pin.won", ["1"])
+        browser.click(button)
         browser.expect_soon(".victory", [])
-        framed = hold_space(browser, 0.10)
+        framed = framed_by_space(browser)
         assert framed == [], f"Space framed {framed}, after {button} in tab {tab}"
         browser.expect_soon(".pin", ["1"])
         stops = [press_tab(browser) for _ in range(2)]

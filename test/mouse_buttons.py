@@ -7,14 +7,16 @@ import time
 from itertools import permutations, product
 
 import chromium
+from player import expect_tries
 
 with chromium.device() as start, start() as browser:
-    tips = []
+    holds = []
     for other, ends_over in product(["right", "middle"], [".wind", "h1"]):
         # A button goes down the first time that it's named, and up the second.
         for order in sorted(set(permutations(["left", "left", other, other]))):
             began, held, over = time.time(), set(), ".wind"
             for step, button in enumerate(order):
+                # The extra 3 ms a step keep each hold clear of its notch's edges.
                 at = began + step * 0.603
                 browser.mouse("mouseMoved", over, min(held, default="none"), held, at - 0.1)
                 held ^= {button}
@@ -24,8 +26,6 @@ with chromium.device() as start, start() as browser:
                     over = ends_over
 
             down, up = (step for step, button in enumerate(order) if button == "left")
-            tips.append(f"Try {len(tips) + 1}: {(up - down) * 0.6:.2f} s")
+            holds.append((up - down) * 0.6)
 
-    browser.expect_soon(".pin", [str(i + 1) for i in range(len(tips))])
-    for i, tip in enumerate(tips):
-        assert browser.texts(f"[data-tip='{tip}']") == [str(i + 1)], f"no pin says {tip}"
+    expect_tries(browser, holds)

@@ -3,6 +3,7 @@
 import time
 
 import chromium
+from player import SERVICE, choose, holding, mouse
 
 # The fanfare's last note starts a little over half a second after a win.
 SECONDS_OF_FANFARE = 1.5
@@ -20,22 +21,13 @@ LISTEN = """
 """
 
 
-def click(browser, selector):
-    browser.evaluate(f"document.querySelector({selector!r}).click()")
-
-
-def hold_for(browser, hold):
-    began = time.time()
-    browser.mouse("mousePressed", ".wind", "left", {"left"}, began)
-    time.sleep(hold)
-    browser.mouse("mouseReleased", ".wind", "left", set(), began + hold + 0.01)
-
-
 def sounds_of_a_loss_and_a_win(browser):
     """Between them, they make every noise that the game has."""
     browser.evaluate("sounds = 0")
     for hold, verdict in [(1.50, "1 of 5 slices saved."), (1.98, "Every slice saved!")]:
-        hold_for(browser, hold)
+        with holding(browser, hold, by=mouse):
+            time.sleep(hold)
+
         browser.expect_soon(".outcome", [f"{verdict} You held for {hold:.2f} s."])
 
     time.sleep(SECONDS_OF_FANFARE)
@@ -44,18 +36,20 @@ def sounds_of_a_loss_and_a_win(browser):
 
 with chromium.device() as start, start() as browser:
     browser.evaluate(LISTEN)
-    click(browser, "[role=tab]:nth-child(8)")
+    choose(browser, 8)
     for button, is_heard in [("Mute", False), ("Unmute", True), ("Mute", False)]:
-        click(browser, f"[aria-label={button}]")
+        browser.click(f"[aria-label={button}]")
         sounds = sounds_of_a_loss_and_a_win(browser)
         assert (sounds > 0) == is_heard, f"{sounds} sounds started after {button}"
 
     # An order has the same sounds, but a press that it ignores makes none.
-    click(browser, "[aria-label=Unmute]")
-    click(browser, "[role=tab]:last-child")
+    browser.click("[aria-label=Unmute]")
+    choose(browser, SERVICE)
     for is_heard in [True, False]:
         browser.evaluate("sounds = 0")
-        hold_for(browser, 0.60)
+        with holding(browser, 0.60, by=mouse):
+            time.sleep(0.60)
+
         browser.expect_soon(".victory h3", ["Served in 1 try"])
         time.sleep(SECONDS_OF_FANFARE)
         sounds = browser.evaluate("sounds")

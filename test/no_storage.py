@@ -1,6 +1,7 @@
 #!/usr/bin/env python3
 """The page becomes playable however the browser's storage fails, and doesn't look it before."""
 import chromium
+from player import shove
 
 REFUSE = "() => { throw new DOMException('refused', '%s') }"
 NO_TEXTS = "Object.defineProperty(window, 'localStorage', {get: %s});" % (REFUSE % "SecurityError")
@@ -13,7 +14,7 @@ SILENT_DATABASE = """indexedDB.open = () => {
 
 for script in [NO_TEXTS, NO_DATABASE, NO_TEXTS + NO_DATABASE, FULL, SILENT_DATABASE]:
     with chromium.device() as start, start(script) as browser:
-        browser.shove(1.20)
+        shove(browser, 1.20)
         browser.expect_soon(".victory h3", ["Saved in 1 try"])
         if script == SILENT_DATABASE:
             shown = browser.evaluate("shown")

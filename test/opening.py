@@ -8,6 +8,7 @@ import time
 from itertools import product
 
 import chromium
+from player import SERVICE, choose, pins, shove, tip
 
 # A crash leaves localStorage as it was some seconds before, and IndexedDB as it is.
 ROLL_BACK = "localStorage.clear(); Object.assign(localStorage, %s);"
@@ -42,33 +43,28 @@ PRESS_EVERYTHING = """{
     })
 }"""
 
-
-def choose(browser, tab):
-    browser.click(f"[role=tab]:nth-child({tab})")
-
-
-for opens_at, delay_ms in product([1, 10], [0, 3000]):
+for opens_at, delay_ms in product([1, SERVICE], [0, 3000]):
     with chromium.device() as start, start() as browser:
-        browser.shove(1.20)
-        choose(browser, 10)
-        browser.shove(0.10)
+        shove(browser, 1.20)
+        choose(browser, SERVICE)
+        shove(browser, 0.10)
         choose(browser, opens_at)
         time.sleep(0.5)
         earlier = browser.evaluate("({...localStorage})")
-        for tab, seconds in [(3, 0.70), (5, 1.36), *[(10, 0.10)] * 3]:
+        for tab, seconds in [(3, 0.70), (5, 1.36), *[(SERVICE, 0.10)] * 3]:
             choose(browser, tab)
-            browser.shove(seconds)
+            shove(browser, seconds)
 
         time.sleep(1)
         crash = ROLL_BACK % json.dumps(earlier)
         browser.reload(crash + SLOW_DATABASE % delay_ms + PRESS_EVERYTHING)
         time.sleep(delay_ms / 1000 + 1)
         browser.reload()
-        choose(browser, 10)
+        choose(browser, SERVICE)
 
         # The presses that came once the page was ready are tries like any others.
-        pins = browser.pins()
-        kept = browser.texts(".rounds .earned, .shoves"), pins[:4]
-        first_tries = [f"Try {i + 1}: 0.10 s" for i in range(4)]
-        right = [""] * 9 + [f"{24 - len(pins)} shoves left"], first_tries
+        tries = pins(browser)
+        kept = browser.texts(".rounds .earned, .shoves"), tries[:4]
+        first_tries = [tip(number, 0.10) for number in [1, 2, 3, 4]]
+        right = [""] * 9 + [f"{24 - len(tries)} shoves left"], first_tries
         assert kept == right, f"it kept {kept}, with {opens_at=} and {delay_ms=}"

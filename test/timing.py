@@ -6,14 +6,7 @@ A page test's events are never late.
 import time
 
 import chromium
-
-
-def hold_space(browser, seconds, release_heard_after):
-    began = time.time()
-    browser.key("keyDown", "Space", timestamp=began)
-    time.sleep(release_heard_after)
-    browser.key("keyUp", "Space", timestamp=began + seconds)
-
+from player import holding
 
 with chromium.device() as start, start() as browser:
     # The page is narrower than this window, so it has a blank margin.
@@ -22,5 +15,7 @@ with chromium.device() as start, start() as browser:
         for release_heard_after in [0, 1.51]:
             browser.reload()
             click()
-            hold_space(browser, 1.21, release_heard_after)
+            with holding(browser, 1.20):
+                time.sleep(release_heard_after)
+
             browser.expect_soon(".outcome", ["Butter side up! You held for 1.20 s."])
