@@ -1,6 +1,6 @@
 import test_tabs { BrowserTab, css, role, wait }
 import ./player {
-  bands, choose_round, hold_space, open_service, outcome, pins, serve, shove, standing, tap,
+  bands, choose_round, hold_space, lose, open_service, outcome, pats, pins, serve, shove, standing,
   winning_time,
 }
 
@@ -16,10 +16,6 @@ fn figure(tab: BrowserTab, name: Str) -> Int {
 }
 
 fn slices(tab: BrowserTab) -> Int { figure(tab, "Slices saved") + figure(tab, "Slices lost") }
-
-fn tap_times(tab: BrowserTab, count: Int) {
-  for _ in 0..count { hold_space(tab, tap) }
-}
 
 test "a perfect first service scores 69, and leads to the second" {
   tab = open_service()
@@ -41,9 +37,9 @@ test "a perfect first service scores 69, and leads to the second" {
 
 test "two taps cost two points, and their slices are on the bill" {
   tab = open_service()
-  tap_times(tab, 2)
+  lose(tab, times: 2)
   shove(tab, winning_time(1, 1))
-  hold_space(tab, tap)
+  lose(tab)
   tab.click("Next order")
   for order in 2..=5 {
     shove(tab, winning_time(1, order))
@@ -59,7 +55,7 @@ test "running out in order 3 reveals its strip and no later order, and the bill 
   set_time_limit(120s)
   tab = open_service()
   serve(tab, 1, 2)
-  tap_times(tab, 22)
+  lose(tab, times: 22)
   expect outcome(tab) == "Watch the butter…" and tab.count(css(".bill")) == 0
   tab.key_down("space")
   expect tab.count(css(".held")) == 0
@@ -85,13 +81,13 @@ test "a win with the last shove counts, and only a higher score is a new best" {
   set_time_limit(120s)
   tab = open_service()
   serve(tab, 1, 4)
-  tap_times(tab, 19)
+  lose(tab, times: 19)
   expect standing(tab) == "Service 1, order 5 of 5: 1 shove left"
   shove(tab, winning_time(1, 5))
   expect figure(tab, "Orders served") == 5 and figure(tab, "Score") == 50
 
   tab.click("Next service")
-  tap_times(tab, 23)
+  lose(tab, times: 23)
   shove(tab, winning_time(2, 1))
   expect tab.texts(css(".victory h3")) == ["Served in 24 tries"]
   expect figure(tab, "Score") == 10 and figure(tab, "Best") == 50
@@ -116,21 +112,21 @@ test "the thirtieth bill has the total and leads nowhere, and an old notebook ke
   for service in 1..=30 {
     if service > 1 { tab.click("Next service") }
     expect standing(tab) == "Service {service}, order 1 of 5: 24 shoves left"
-    tap_times(tab, 24)
+    lose(tab, times: 24)
     wait(5s)
     expect tab.is_visible("Total of all 30") == (service == 30)
   }
 
   expect figure(tab, "Total of all 30") == 0 and tab.count(css(".bill li")) == 29
   expect not tab.is_visible("Next service") and not tab.is_visible("New best!")
-  expect tab.count(css(".rounds button:nth-child(2) .earned")) == 2
+  expect pats(tab, 2) == 2
   expect tab.stored(:unsent, "notebook") == notebook
 }
 
 test "a screen reader finds the bill's orders in a named table, with a header for each column" {
   tab = open_service()
   serve(tab, 1, 1)
-  tap_times(tab, 23)
+  lose(tab, times: 23)
   wait(5s)
   expect tab.count(role(:region, "Orders")) == 1 and tab.count(role(:table, "Orders")) == 1
   expect tab.texts(role(:columnheader)) == ["Order", "Tries", "Result"]

@@ -1,5 +1,5 @@
 import test_tabs { BrowserTab, css, wait }
-import ./player { choose_round, hold_space, open_muted, outcome, pins, shove }
+import ./player { Shover, choose_round, hold_space, open_muted, outcome, pins, shove }
 
 with test_tabs
 
@@ -237,16 +237,9 @@ test "a double click on the dial's button is one try" {
   expect pins(tab) == ["1", "2", "3"]
 }
 
-// The ways to ask for a shove.
-type Shover = dial_click | dial_enter | space
-
-fn Shover.shove_at(self, tab: BrowserTab, hold: Hold) {
+fn shove_at(tab: BrowserTab, shover: Shover, hold: Hold) {
   tab.type("Hold", "{hold}")
-  match self {
-    :dial_click => tab.click(css(".dial button"))
-    :dial_enter => tab.press_in(css(".dial button"), "enter")
-    :space => hold_space(tab, 20ms * hold)
-  }
+  shover.press(tab, if shover == :space { 20ms * hold } else { 0s })
 }
 
 fn poses(tab: BrowserTab) -> List<Text?> {
@@ -258,16 +251,17 @@ test "a shove is one try, except that the dial leaves a fall at its own hold to 
   tab = open_muted(notebook: `{"open_at":2}`)
   tab.set_frame_rate(10)
   tab.click(css("summary"))
-  (first, second) = (each(Shover.all), each(Shover.all))
+  shovers: List<Shover> = [:dial_click, :dial_enter, :space]
+  (first, second) = (each(shovers), each(shovers))
   var tries = 0
   fall_time = 1600ms
   for (pause, at_rest) in [(0ms, 0), (600ms, 0), (1250ms, 1), (fall_time, 2)] {
     for hold in [25, 26] {
-      first.shove_at(tab, 25)
+      shove_at(tab, first, 25)
       wait(pause)
       expect tab.count(css(".stamp")) == at_rest
       before = poses(tab)
-      second.shove_at(tab, hold)
+      shove_at(tab, second, hold)
       is_ignored = second != :space and hold == 25 and at_rest < 2
       if is_ignored { expect poses(tab) == before }
       wait(if is_ignored { fall_time - pause } else { fall_time })

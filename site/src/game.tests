@@ -1,6 +1,6 @@
 import random
 import test_tabs { BrowserTab, css }
-import ./player { choose_round, open_muted, pins, spring }
+import ./player { choose_round, open_muted, pats, pins, spring }
 
 with test_tabs
 
@@ -49,10 +49,10 @@ fn expect_shown(tab: BrowserTab, open: Choice, sheets: [Sheet]) {
   }
 
   for i, scored in sheets {
-    pats = [5, 10, Int.max_value()].count(
+    earned = [5, 10, Int.max_value()].count(
       limit => scored.games.first() is some(taken) and taken <= limit
     )
-    expect tab.count(css(".rounds button:nth-child({i + 1}) .earned")) == pats
+    expect pats(tab, i + 1) == earned
   }
 }
 
@@ -109,7 +109,7 @@ test "a notebook from an earlier version of the page is carried on, just once" {
   expect tab.texts(css("h2 span")) == ["Round 2."] and pins(tab) == ["1", "2"]
   tab.click("Play again")
   tab.reload()
-  expect pins(tab) == [] and tab.count(css(".rounds button:nth-child(2) .earned")) == 3
+  expect pins(tab) == [] and pats(tab, 2) == 3
   choose_round(tab, 1)
   expect pins(tab) == ["1"]
 

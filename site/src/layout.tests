@@ -3,18 +3,9 @@ import test_tabs { BoundingBox, BrowserTab, css, wait }
 import ./course
 import ./ledger { Ledger }
 import ./notebook { Entry, Notebook }
-import ./player {
-  choose_round, open_muted, open_service, outcome, serve, shove, spring, standing, tap,
-  winning_time,
-}
+import ./player { Phone, choose_round, losing_time, open_muted, open_service, outcome, serve, shove, spring, standing, winning_time }
 
 with test_tabs
-
-table Phone         | width: Int | height: Int {
-  on_its_side       | 844        | 390
-  small_on_its_side | 667        | 375
-  upright           | 360        | 640
-}
 
 fn Phone.screen(self) -> BoundingBox {
   BoundingBox { x: 0.0, y: 0.0, width: F64(@width), height: F64(@height) }
@@ -260,7 +251,7 @@ test "a phone shows all of order 5 without scrolling, and can reach all of the b
   tab.resize(phone.width, phone.height)
   serve(tab, service, 4)
   places = boxes(tab, ".wind, .track")
-  shove(tab, tap)
+  shove(tab, losing_time)
   expect standing(tab) == "Service {service}, order 5 of 5: 19 shoves left"
   expect [".painted", ".slice", ".pin", "[role=tab]"].map(part => tab.count(css(part)))
     == [5, 5, 1, 10]

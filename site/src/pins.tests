@@ -2,7 +2,7 @@ import json
 import random
 import test_tabs { BrowserTab, css, wait }
 import ./notebook { Entry, Notebook }
-import ./player { choose_round, open_muted, shove }
+import ./player { Phone, choose_round, open_muted, shove }
 
 // The numbers that show, each of which has to be inside its own pin and clear of every later one.
 fn numbers_shown(tab: BrowserTab) -> List<Int> {
@@ -64,7 +64,7 @@ test "a number is hidden only where the strip is too narrow for it" with test_ta
   tab = open_with_tries([20, 26, 90])
   tab.resize(1280, 800)
   expect numbers_shown(tab) == [1, 2, 3]
-  tab.resize(360, 640)
+  tab.resize(Phone.upright.width, Phone.upright.height)
   expect numbers_shown(tab) == [2, 3]
 }
 
@@ -76,7 +76,8 @@ test "however many tries there are, no number is half covered, and no hold is ou
   tries: List<Hold> = List.filled_by(count, _ => rng.below(full_wind + 1))
   tab = open_with_tries(tries)
   tab.set_frame_rate(2)
-  for (width, height) in [(1280, 800), (667, 375), (360, 640)] {
+  phones = [Phone.small_on_its_side, Phone.upright].map(phone => (phone.width, phone.height))
+  for (width, height) in [(1280, 800)] + phones {
     tab.resize(width, height)
     expect numbers_shown(tab).last() == count
   }

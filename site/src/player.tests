@@ -2,6 +2,12 @@
 import test_tabs { BrowserTab, css, open_blank_tab, wait }
 import ./menu { Place }
 
+pub table Phone     | width: Int | height: Int {
+  on_its_side       | 844        | 390
+  small_on_its_side | 667        | 375
+  upright           | 360        | 640
+}
+
 // Sound needs a real browser, so most tests mute it and run in the quicker simulated one.
 // `notebook` is what an earlier visit saved.
 pub fn open_muted(notebook: Str? = none, has_touch_screen: Bool = false) -> BrowserTab {
@@ -34,9 +40,55 @@ pub fn shove(tab: BrowserTab, time: Duration) {
   wait(5s)
 }
 
+// Every way to make a try. The pointer's are the ones that a double tap or click can reach.
+pub table Shover | is_by_pointer: Bool {
+  finger         | true
+  mouse          | true
+  dial_tap       | true
+  dial_click     | true
+  space          | false
+  enter          | false
+  dial_enter     | false
+}
+
+// The press lasts for `time`, except that a tap or Enter on the dial's button is over at once.
+pub fn Shover.press(self, tab: BrowserTab, time: Duration) {
+  dial = css(".dial button")
+  match self {
+    :finger => {
+      tab.finger_down("Hold to wind", 40.0, 30.0)
+      wait(time)
+      tab.finger_up()
+    }
+    :mouse | :dial_click => {
+      tab.hover(if self == :mouse { "Hold to wind" } else { dial })
+      tab.pointer_down()
+      wait(time)
+      tab.pointer_up()
+    }
+    :space => hold_space(tab, time)
+    :enter => {
+      tab.focus("Hold to wind")
+      tab.key_down("enter")
+      wait(time)
+      tab.key_up("enter")
+    }
+    :dial_tap => tab.tap(dial)
+    :dial_enter => tab.press_in(dial, "enter")
+  }
+}
+
 pub fn outcome(tab: BrowserTab) -> Text { tab.texts(css(".outcome")).join("") }
 
 pub fn pins(tab: BrowserTab) -> List<Text> { tab.texts(css(".pin")) }
+
+// The pats of butter on a set round's tab.
+pub fn pats(tab: BrowserTab, number: Int) -> Int {
+  tab.count(css(".rounds button:nth-child({number}) .earned"))
+}
+
+// The pats on all of the tabs.
+pub fn total_pats(tab: BrowserTab) -> Int { tab.count(css(".rounds .earned")) }
 
 // The spring's words, which a round's own spring doesn't have.
 pub fn spring(tab: BrowserTab) -> Text { tab.texts(css(".stiffness b")).join("") }
@@ -62,8 +114,13 @@ pub fn open_service(notebook: Str? = none) -> BrowserTab {
   tab
 }
 
-// This loses every order.
-pub const tap = 100ms
+// A hold this short loses every order, and every round with its own spring.
+pub const losing_time = 100ms
+
+// Each try cuts short the fall before it, and the last is left falling.
+pub fn lose(tab: BrowserTab, times: Int = 1) {
+  for _ in 0..times { hold_space(tab, losing_time) }
+}
 
 pub fn winning_time(service: Int, order: Int) -> Duration {
   20ms * menu.open(Place { service, order }).window.first + 50ms

@@ -1,7 +1,7 @@
 // Practice with a stiffer spring.
 import test_tabs { BrowserTab, css, wait }
 import ./player {
-  bands, choose_round, hold_space, open_muted, outcome, pins, shove, spring, standing, tap,
+  bands, choose_round, hold_space, lose, open_muted, outcome, pats, pins, shove, spring, standing,
 }
 
 with test_tabs
@@ -11,10 +11,6 @@ fn open_round(number: Int) -> BrowserTab {
   tab.set_frame_rate(4)
   choose_round(tab, number)
   tab
-}
-
-fn pats(tab: BrowserTab, number: Int) -> Int {
-  tab.count(css(".rounds button:nth-child({number}) .earned"))
 }
 
 fn buttons(tab: BrowserTab) -> List<Text> { tab.texts(css(".victory button")) }
@@ -55,7 +51,7 @@ test "a stiffer spring moves the window, its steps add up, and playing again und
 
 test "a round keeps its spring and its tries across other rounds, a reload and a second tab" {
   tab = open_round(5)
-  for _ in 0..6 { hold_space(tab, tap) }
+  lose(tab, times: 6)
   shove(tab, 1360ms)
   tab.click("Stiffer spring")
   shove(tab, 1360ms)
@@ -169,7 +165,7 @@ test "another tab's try, or its spring in another round, leaves a fall alone" {
   hold_space(tab, 900ms)
   other.click("Stiffer spring")
   choose_round(other, 1)
-  hold_space(other, tap)
+  lose(other)
   wait(5s)
   expect outcome(tab) == "Butter side up! You held for 0.90 s." and pins(tab) == ["1", "2"]
 }

@@ -1,7 +1,9 @@
 import json
 import test_tabs { BrowserTab, css, wait }
 import ./notebook { Entry, Notebook }
-import ./player { bands, choose_round, hold_space, open_muted, outcome, pins, shove }
+import ./player {
+  bands, choose_round, hold_space, lose, open_muted, outcome, pats, pins, shove, total_pats,
+}
 
 with test_tabs
 
@@ -13,7 +15,7 @@ fn victory(tab: BrowserTab) -> (Text, Int, Text) {
 
 test "a win is scored, leads to the next round, and outlasts a reload" {
   tab = open_muted()
-  for _ in 0..5 { hold_space(tab, 100ms) }
+  lose(tab, times: 5)
   wait(5s)
   expect not tab.is_visible("Next round")
   shove(tab, 1210ms)
@@ -23,8 +25,8 @@ test "a win is scored, leads to the next round, and outlasts a reload" {
   tab.click("Next round")
   tab.reload()
   expect tab.texts(css("h2")) == ["Round 2. Table for two"] and pins(tab) == []
-  expect tab.count(css(".rounds .earned")) == 2
-  expect tab.count(css(".rounds button:first-child .earned")) == 2
+  expect total_pats(tab) == 2
+  expect pats(tab, 1) == 2
   choose_round(tab, 1)
   expect pins(tab).size == 6
 }
@@ -68,7 +70,7 @@ test "playing again wipes the open round's strip, and no other" {
     expect pins(tab).size == count
   }
 
-  expect tab.count(css(".rounds .earned")) == 9
+  expect total_pats(tab) == 9
 }
 
 test "a better replay is only practice" {
@@ -87,7 +89,7 @@ test "a better replay is only practice" {
       "The widest window is 0.34 s. Replays are practice. Your score stays at 12.",
     )
   tab.reload()
-  expect tab.count(css(".rounds button:nth-child(2) .earned")) == 1
+  expect pats(tab, 2) == 1
 }
 
 test "a worse replay is only practice, and one that equals the score doesn't say so" {
@@ -112,7 +114,7 @@ test "a worse replay is only practice, and one that equals the score doesn't say
 
 test "a best score from an earlier version of the page stands" {
   tab = open_muted(notebook: `{"entries":[[2,{"tries":[],"fewest_tries":7}]],"open_at":2}`)
-  expect tab.count(css(".rounds .earned")) == 2
+  expect total_pats(tab) == 2
   shove(tab, 2060ms)
   expect victory(tab)
     == (
@@ -121,7 +123,7 @@ test "a best score from an earlier version of the page stands" {
       "The widest window is 0.34 s. Replays are practice. Your score stays at 7.",
     )
   tab.reload()
-  expect tab.count(css(".rounds .earned")) == 2 and tab.count(css(".victory .earned")) == 2
+  expect total_pats(tab) == 2 and tab.count(css(".victory .earned")) == 2
 }
 
 test "with several tables, each slice is counted once, on its own track" {
@@ -165,7 +167,7 @@ test "each set round can be won on the page" {
     shove(tab, time)
   }
 
-  expect tab.count(css(".rounds .earned")) == 24
+  expect total_pats(tab) == 24
 }
 
 test "the chef's hat opens the first special that hasn't been won" {

@@ -2,8 +2,8 @@
 import random
 import test_tabs { BrowserTab, css, wait }
 import ./player {
-  bands, choose_round, hold_space, open_muted, open_service, outcome, pins, serve, shove, standing,
-  tap, winning_time,
+  bands, choose_round, hold_space, lose, losing_time, open_muted, open_service, outcome, pins,
+  serve, shove, standing, total_pats, winning_time,
 }
 
 with test_tabs
@@ -35,9 +35,9 @@ test "a try costs a shove as it's let go, and a won order takes no more" {
   tab.press("escape")
   tab.key_up("space")
   expect standing(tab) == "Service 1, order 1 of 5: 24 shoves left"
-  hold_space(tab, tap)
+  lose(tab)
   expect standing(tab) == "Service 1, order 1 of 5: 23 shoves left"
-  for time in [tap, winning_time(1, 1)] { shove(tab, time) }
+  for time in [losing_time, winning_time(1, 1)] { shove(tab, time) }
   expect tab.texts(css(".victory h3")) == ["Served in 3 tries"]
 
   won = tab.screen()
@@ -65,10 +65,10 @@ fn said(tab: BrowserTab) -> List<Text> {
 test "a winning fall looks like a losing one until its slices rest, even with the last shove" {
   set_time_limit(120s)
   taps = each(0, 23)
-  seen = [tap, winning_time(1, 1)].map(time => {
+  seen = [losing_time, winning_time(1, 1)].map(time => {
     tab = open_service()
     tab.store(:unsent, "ledger", none)
-    for _ in 0..taps { hold_space(tab, tap) }
+    lose(tab, times: taps)
     hold_space(tab, time)
     wait(1s)
     expect outcome(tab) == "Watch the butter…" and pins(tab).size == taps
@@ -105,7 +105,7 @@ test "a double click on the dial's button costs one shove, and leaves a win to l
 
 test "a reload, a round and a second tab all carry on the same service" {
   tab = open_service()
-  hold_space(tab, tap)
+  lose(tab)
   wait(500ms)
   tab.reload()
   expect standing(tab) == "Service 1, order 1 of 5: 23 shoves left" and pins(tab) == ["1"]
@@ -119,7 +119,7 @@ test "a reload, a round and a second tab all carry on the same service" {
   other = open_muted()
   other.key_down("space")
   hold_space(tab, winning_time(1, 1))
-  expect tab.count(css(".rounds .earned")) == 3
+  expect total_pats(tab) == 3
   wait(5s)
   moves_on_first = each(false, true)
   if moves_on_first { tab.click("Next order") }
@@ -145,10 +145,10 @@ test "a shove is ignored even if its tab hasn't heard that the order is finished
 
 test "two tabs that let go together can't both have the last shove" {
   tabs = [open_service(), open_service()]
-  for _ in 0..23 { hold_space(tabs[0], tap) }
+  lose(tabs[0], times: 23)
   expect standing(tabs[1]) == "Service 1, order 1 of 5: 1 shove left"
   for tab in tabs { tab.key_down("space") }
-  wait(tap)
+  wait(losing_time)
   for tab in tabs { tab.key_up("space") }
   wait(5s)
   for tab in tabs {
@@ -170,7 +170,7 @@ test "a tab whose slices are falling follows another to an order with more table
 
 test "running out reveals the whole strip, once the last shove has landed or been cut short" {
   tab = open_service()
-  for _ in 0..24 { hold_space(tab, tap) }
+  lose(tab, times: 24)
   expect bands(tab, ".together") == ["down 2+7"] and not is_out_of_use(tab)
   if each(true, false) { wait(5s) } else { tab.key_down("space") }
   expect bands(tab, ".together") == ["down 0+22", "up 22+2", "down 24+4", "up 28+12", "down 40+81"]
@@ -221,7 +221,7 @@ test "two tabs keep the shoves and the scores that a player would on paper" {
     edit sheet = sheets[service - 1]
     match Move.all[rng.below(Move.all.size)] {
       :taps => for _ in 0..=rng.below(12) {
-        hold_space(tab, tap)
+        lose(tab)
         sheet.note(false)
       }
       :win => {
@@ -258,16 +258,16 @@ test "two tabs keep the shoves and the scores that a player would on paper" {
 test "a service goes on if nothing can be saved" {
   tab = open_service()
   tab.set_storage_full(true)
-  shove(tab, tap)
+  shove(tab, losing_time)
   serve(tab, 1, 1)
   expect standing(tab) == "Service 1, order 2 of 5: 22 shoves left"
 }
 
 test "a notebook or a ledger that can't be read leaves the other alone" {
   tab = open_service()
-  shove(tab, tap)
+  shove(tab, losing_time)
   choose_round(tab, 1)
-  shove(tab, tap)
+  shove(tab, losing_time)
   spoiled = each("notebook", "ledger")
   tab.store(:unsent, spoiled, "crumbs", is_heard: false)
   tab.reload()

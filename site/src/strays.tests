@@ -3,42 +3,9 @@ import json
 import random
 import test_tabs { BrowserTab, css, wait }
 import ./ledger { Order }
-import ./player { open_muted, open_service, outcome, pins, standing }
+import ./player { Phone, Shover, open_muted, open_service, outcome, pins, standing }
 
 with test_tabs
-
-// Every way to make a try. The pointer's are the ones that a double tap or click can reach.
-table Shover | is_by_pointer: Bool {
-  finger     | true
-  mouse      | true
-  dial_tap   | true
-  dial_click | true
-  space      | false
-  enter      | false
-  dial_enter | false
-}
-
-// Some presses last a second, since what counts is when they begin.
-fn Shover.shove(self, tab: BrowserTab) {
-  dial = css(".dial button")
-  match self {
-    :finger => {
-      tab.finger_down("Hold to wind", 40.0, 30.0)
-      wait(1s)
-      tab.finger_up()
-    }
-    :mouse | :dial_click => {
-      tab.hover(if self == :mouse { "Hold to wind" } else { dial })
-      tab.pointer_down()
-      wait(1s)
-      tab.pointer_up()
-    }
-    :dial_tap => tab.tap(dial)
-    :space => tab.press("space")
-    :enter => tab.press_in("Hold to wind", "enter")
-    :dial_enter => tab.press_in(dial, "enter")
-  }
-}
 
 test "for half a second after \"Next service\", a key can begin a try and a pointer can't" {
   set_time_limit(120s)
@@ -56,7 +23,9 @@ test "for half a second after \"Next service\", a key can begin a try and a poin
     }
 
     wait(pause)
-    shover.shove(tab)
+
+    // A pointer's press lasts past the half second, since what counts is when it begins.
+    shover.press(tab, if shover.is_by_pointer { 1s } else { 0s })
     wait(5s)
     tries = if shover.is_by_pointer and pause <= 500ms { 0 } else { 1 }
     expect standing(tab) == "Service 2, order 1 of 5: {24 - tries} shoves left"
@@ -75,10 +44,10 @@ fn touch_along(tab: BrowserTab, path: [(F64, F64)], time: Duration) {
 
 test "on a phone, a swipe from the wind button costs no shove, and a wobble still shoves" {
   set_time_limit(120s)
-  (width, height) = each((360, 640), (667, 375), (844, 390))
+  phone = each(Phone.all)
   tab = open_muted(has_touch_screen: true)
   tab.set_frame_rate(2)
-  tab.resize(width, height)
+  tab.resize(phone.width, phone.height)
   tab.tap("Service")
   touch_along(tab, [(0.0, -200.0)], 200ms)
   touch_along(tab, [(60.0, 0.0), (0.0, 0.0)], 600ms)
@@ -105,7 +74,7 @@ test "a touch is a try just if its finger is never more than 40 px from where it
   set_time_limit(120s)
   tab = open_muted(has_touch_screen: true)
   tab.set_frame_rate(1)
-  tab.resize(360, 640)
+  tab.resize(Phone.upright.width, Phone.upright.height)
   var rng = random.new(1), tries = 0
   var paths: List<List<(Int, Int)>> = [[(40, 0)], [(41, 0)], [(-24, -32)], [(-29, -29)], [(0, -41)]]
   for _ in 0..12 {
