@@ -1,7 +1,7 @@
 import test_tabs { BrowserTab, css, role, wait }
 import ./player {
-  bands, choose_round, hold_space, lose, open_service, outcome, pats, pins, serve, shove, standing,
-  winning_time,
+  bands, choose_round, hold_space, lose, open_muted, open_service, outcome, pats, pins, reopen_with,
+  serve, shove, standing, winning_time,
 }
 
 with test_tabs
@@ -107,7 +107,9 @@ test "a win with the last shove counts, and only a higher score is a new best" {
 test "the thirtieth bill has the total and leads nowhere, and an old notebook keeps its score" {
   set_time_limit(240s)
   notebook = `{"entries":[[2,{"tries":[],"fewest_tries":7}]],"open_at":2}`
-  tab = open_service(notebook: notebook)
+  tab = open_muted()
+  reopen_with(tab, "notebook", notebook)
+  tab.click("Service")
   tab.set_frame_rate(1)
   for service in 1..=30 {
     if service > 1 { tab.click("Next service") }

@@ -1,5 +1,6 @@
 import test_tabs { css, wait }
-import ./player { bands, hold_space, open_muted, pins, shove }
+import ./notebook { Entry }
+import ./player { bands, hold_space, notebook_at, open_muted, pins, shove }
 
 with test_tabs
 
@@ -19,7 +20,7 @@ test "the strip records each try at its hold, and reveals what's around it" {
 }
 
 test "the keyboard can read each try's hold, and the pins take one stop of Tab" {
-  tab = open_muted(notebook: `{"entries":[[1,{"tries":[40,10,40]}]]}`)
+  tab = open_muted(notebook: notebook_at(1, Entry { tries: [40, 10, 40] }))
   tab.focus("Hold to wind")
   for (key, tip) in [
     ("shift+tab", "Try 3: 0.80 s"),

@@ -1,5 +1,6 @@
 import test_tabs { BrowserTab, css, wait }
-import ./player { Shover, choose_round, hold_space, open_muted, outcome, pins, shove }
+import ./notebook { Entry, Notebook }
+import ./player { Shover, choose_round, hold_space, notebook_at, open_muted, outcome, pins, shove }
 
 with test_tabs
 
@@ -105,7 +106,7 @@ fn Fidget.act(self, tab: BrowserTab) {
 
 test "whatever else goes on in a wind, Escape calls it off, and letting go shoves" {
   set_time_limit(120s)
-  tab = open_muted(notebook: `{"entries":[[1,{"tries":[5]}]]}`)
+  tab = open_muted(notebook: notebook_at(1, Entry { tries: [5] }))
   tab.set_frame_rate(4)
   first = each(Fidget.all)
   for second in Fidget.all {
@@ -248,7 +249,7 @@ fn poses(tab: BrowserTab) -> List<Text?> {
 
 test "a shove is one try, except that the dial leaves a fall at its own hold to carry on" {
   set_time_limit(120s)
-  tab = open_muted(notebook: `{"open_at":2}`)
+  tab = open_muted(notebook: Notebook { open_at: 2 })
   tab.set_frame_rate(10)
   tab.click(css("summary"))
   shovers: List<Shover> = [:dial_click, :dial_enter, :space]

@@ -1,9 +1,10 @@
-import json
 import test_tabs { BoundingBox, BrowserTab, css, wait }
 import ./course
-import ./ledger { Ledger }
 import ./notebook { Entry, Notebook }
-import ./player { Phone, choose_round, losing_time, open_muted, open_service, outcome, serve, shove, spring, standing, winning_time }
+import ./player {
+  Phone, choose_round, losing_time, notebook_at, open_muted, open_service, outcome, run_out,
+  save_ledger, serve, shove, spring, standing, winning_time,
+}
 
 with test_tabs
 
@@ -84,7 +85,7 @@ test "a phone shows all of every round, even beside the largest victory panel" {
     notebook.entries[number] = Entry { tries: List.filled(10, 0) + [120], fewest_tries: 100 }
   }
 
-  tab = open_muted(notebook: json.encode(notebook))
+  tab = open_muted(notebook: notebook)
   tab.set_frame_rate(1)
   for number in first..first + 10 {
     if number > first { tab.click("Next round") }
@@ -101,7 +102,7 @@ test "a phone shows all of every round, even beside the largest victory panel" {
 test "a phone shows each step's spring and the panel's three buttons, with all the rest" {
   set_time_limit(120s)
   (phone, (number, time)) = (each(Phone.all), each((1, 1200ms), (9, 1040ms)))
-  tab = open_muted(notebook: json.encode(Notebook { open_at: number }))
+  tab = open_muted(notebook: Notebook { open_at: number })
   tab.set_frame_rate(2)
   tab.resize(phone.width, phone.height)
   places = boxes(tab, ".wind, .track")
@@ -139,7 +140,7 @@ test "a phone shows all of every round with its stiffest spring" {
     times.push(20ms * stiffest.window.first)
   }
 
-  tab = open_muted(notebook: json.encode(notebook))
+  tab = open_muted(notebook: notebook)
   tab.set_frame_rate(1)
   for i, time in times {
     if i > 0 { tab.click("Next round") }
@@ -158,7 +159,7 @@ test "a phone shows all of every round with its stiffest spring" {
 test "on a phone, the button and the tracks stay put through a wind, a fall and a win" {
   set_time_limit(120s)
   (phone, number) = (each(Phone.all), each(1, 8, 9))
-  tab = open_muted(notebook: json.encode(Notebook { open_at: number }), has_touch_screen: true)
+  tab = open_muted(notebook: Notebook { open_at: number }, has_touch_screen: true)
   tab.set_frame_rate(2)
   tab.resize(phone.width, phone.height)
   expect_in_view(tab, phone)
@@ -180,7 +181,7 @@ test "on a phone, the button and the tracks stay put through a wind, a fall and 
 test "a phone can scroll to all the rest" {
   set_time_limit(120s)
   phone = each(Phone.all)
-  tab = open_muted(notebook: `{"entries":[[9,{"tries":[50],"fewest_tries":1}]],"open_at":9}`)
+  tab = open_muted(notebook: notebook_at(9, Entry { tries: [50], fewest_tries: 1 }))
   tab.resize(phone.width, phone.height)
   tab.click(css("summary"))
 
@@ -197,7 +198,7 @@ test "a phone can scroll to all the rest" {
 test "on a phone that's been scrolled, a wind after a win moves nothing" {
   set_time_limit(120s)
   phone = each(Phone.all)
-  tab = open_muted(notebook: `{"entries":[[1,{"tries":[60],"fewest_tries":7}]]}`)
+  tab = open_muted(notebook: notebook_at(1, Entry { tries: [60], fewest_tries: 7 }))
   tab.set_frame_rate(2)
   tab.resize(phone.width, phone.height)
   tab.click(css("summary"))
@@ -217,7 +218,7 @@ test "on a phone that's been scrolled, a wind after a win moves nothing" {
 test "the victory panel covers no table, at any size" {
   set_time_limit(120s)
   (number, time) = each((9, 940ms), (8, 1980ms))
-  tab = open_muted(notebook: json.encode(Notebook { open_at: number }))
+  tab = open_muted(notebook: Notebook { open_at: number })
   tab.set_frame_rate(2)
   tab.resize(1280, 800)
   shove(tab, time)
@@ -232,14 +233,10 @@ test "the victory panel covers no table, at any size" {
 
 // The page, at the start of a service, after running out in each one before it.
 fn open_at_service(number: Int) -> BrowserTab {
-  var books = Ledger()
-  for _ in 1..number {
-    for _ in 0..24 { _ = books.record(books.place(), 5, false) }
-    books.move_on(books.place())
-  }
-
+  var ledger = run_out(number - 1)
+  ledger.move_on(ledger.place())
   tab = open_service()
-  tab.store(:unsent, "ledger", json.encode(books))
+  save_ledger(tab, ledger)
   tab.set_frame_rate(1)
   tab
 }

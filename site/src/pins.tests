@@ -1,8 +1,7 @@
-import json
 import random
 import test_tabs { BrowserTab, css, wait }
-import ./notebook { Entry, Notebook }
-import ./player { Phone, choose_round, open_muted, shove }
+import ./notebook { Entry }
+import ./player { Phone, choose_round, notebook_at, open_muted, shove }
 
 // The numbers that show, each of which has to be inside its own pin and clear of every later one.
 fn numbers_shown(tab: BrowserTab) -> List<Int> {
@@ -54,14 +53,8 @@ test "close tries show the latest's number whole, and every hold can be read" wi
   }
 }
 
-fn open_with_tries(tries: [Hold]) -> BrowserTab {
-  var notebook = Notebook {}
-  notebook.entries[1] = Entry { tries }
-  open_muted(notebook: json.encode(notebook))
-}
-
 test "a number is hidden only where the strip is too narrow for it" with test_tabs {
-  tab = open_with_tries([20, 26, 90])
+  tab = open_muted(notebook: notebook_at(1, Entry { tries: [20, 26, 90] }))
   tab.resize(1280, 800)
   expect numbers_shown(tab) == [1, 2, 3]
   tab.resize(Phone.upright.width, Phone.upright.height)
@@ -74,7 +67,7 @@ test "however many tries there are, no number is half covered, and no hold is ou
   count = each(9, 24, 110)
   var rng = random.new(count)
   tries: List<Hold> = List.filled_by(count, _ => rng.below(full_wind + 1))
-  tab = open_with_tries(tries)
+  tab = open_muted(notebook: notebook_at(1, Entry { tries }))
   tab.set_frame_rate(2)
   phones = [Phone.small_on_its_side, Phone.upright].map(phone => (phone.width, phone.height))
   for (width, height) in [(1280, 800)] + phones {

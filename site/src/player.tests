@@ -1,6 +1,10 @@
 // What the page tests do as a player.
+import json
 import test_tabs { BrowserTab, css, open_blank_tab, wait }
+import ./course { RoundNumber }
+import ./ledger { Ledger }
 import ./menu { Place }
+import ./notebook { Entry, Notebook }
 
 pub table Phone     | width: Int | height: Int {
   on_its_side       | 844        | 390
@@ -10,18 +14,46 @@ pub table Phone     | width: Int | height: Int {
 
 // Sound needs a real browser, so most tests mute it and run in the quicker simulated one.
 // `notebook` is what an earlier visit saved.
-pub fn open_muted(notebook: Str? = none, has_touch_screen: Bool = false) -> BrowserTab {
+pub fn open_muted(notebook: Notebook? = none, has_touch_screen: Bool = false) -> BrowserTab {
   tab = open_blank_tab()
   if has_touch_screen { tab.add_touch_screen() }
   tab.store(:local, "sound", "false")
   tab.visit("/")
-  if notebook is not none {
-    // A test can only reach this area once the page is open.
-    tab.store(:unsent, "notebook", notebook, is_heard: false)
-    tab.reload()
+  if notebook is some(saved) { reopen_with(tab, "notebook", json.encode(saved)) }
+  tab
+}
+
+// A test of the saved form gives its own text. It can only reach this area once the page is open.
+pub fn reopen_with(tab: BrowserTab, key: Str, text: Str) {
+  tab.store(:unsent, key, text, is_heard: false)
+  tab.reload()
+}
+
+// A notebook that's open at the one round that has been played.
+pub fn notebook_at(number: RoundNumber, entry: Entry) -> Notebook {
+  var notebook = Notebook { open_at: number }
+  notebook.entries[number] = entry
+  notebook
+}
+
+// These two save as another tab would. This one may not have heard of that yet.
+pub fn save_notebook(tab: BrowserTab, notebook: Notebook, is_heard: Bool = true) {
+  tab.store(:unsent, "notebook", json.encode(notebook), is_heard: is_heard)
+}
+
+pub fn save_ledger(tab: BrowserTab, ledger: Ledger, is_heard: Bool = true) {
+  tab.store(:unsent, "ledger", json.encode(ledger), is_heard: is_heard)
+}
+
+// This many services have each run out of shoves in their first order.
+pub fn run_out(services: Int) -> Ledger {
+  var ledger = Ledger()
+  for _ in 0..services {
+    ledger.move_on(ledger.place())
+    for _ in 0..24 { _ = ledger.record(ledger.place(), 5, false) }
   }
 
-  tab
+  ledger
 }
 
 pub fn choose_round(tab: BrowserTab, number: Int) {
@@ -107,8 +139,8 @@ pub fn bands(tab: BrowserTab, line: Str) -> List<Text> {
   })
 }
 
-pub fn open_service(notebook: Str? = none) -> BrowserTab {
-  tab = open_muted(notebook: notebook)
+pub fn open_service() -> BrowserTab {
+  tab = open_muted()
   tab.set_frame_rate(4)
   tab.click("Service")
   tab

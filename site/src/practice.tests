@@ -1,7 +1,9 @@
 // Practice with a stiffer spring.
 import test_tabs { BrowserTab, css, wait }
+import ./notebook { Entry }
 import ./player {
-  bands, choose_round, hold_space, lose, open_muted, outcome, pats, pins, shove, spring, standing,
+  bands, choose_round, hold_space, lose, notebook_at, open_muted, outcome, pats, pins, reopen_with,
+  save_notebook, shove, spring, standing,
 }
 
 with test_tabs
@@ -117,10 +119,11 @@ test "holds still run up to 2.40 s, and no further" {
 
 // The page from before stiffer springs wrote these two texts.
 test "an earlier notebook opens with its own springs, and practice leaves a service alone" {
-  tab = open_muted(notebook: `{"entries":[[2,{"tries":[103],"fewest_tries":1}]],"open_at":2}`)
+  notebook = `{"entries":[[2,{"tries":[103],"fewest_tries":1}]],"open_at":2}`
   ledger = `{"services":[{"orders":[{"tries":[5],"is_served":false}]}]}`
-  tab.store(:unsent, "ledger", ledger, is_heard: false)
-  tab.reload()
+  tab = open_muted()
+  reopen_with(tab, "notebook", notebook)
+  reopen_with(tab, "ledger", ledger)
   expect tab.name_of(css(".pin")) == "Try 1: 2.06 s" and pats(tab, 2) == 3 and spring(tab) == ""
   tab.click("Stiffer spring")
   shove(tab, 1860ms)
@@ -132,8 +135,7 @@ test "an earlier notebook opens with its own springs, and practice leaves a serv
 
 test "a saved spring that can't be offered gives way to the round's own" {
   (number, time) = each((3, 780ms), (8, 1980ms))
-  entry = `{"tries":[],"fewest_tries":7,"spring_steps":5}`
-  tab = open_muted(notebook: "\{\"entries\":[[{number},{entry}]],\"open_at\":{number}}")
+  tab = open_muted(notebook: notebook_at(number, Entry { fewest_tries: 7, spring_steps: 5 }))
   shove(tab, time)
   expect spring(tab) == "" and buttons(tab) == ["Play again", "Next round"]
   expect pats(tab, number) == 2
@@ -170,13 +172,13 @@ test "another tab's try, or its spring in another round, leaves a fall alone" {
   expect outcome(tab) == "Butter side up! You held for 0.90 s." and pins(tab) == ["1", "2"]
 }
 
-const stiffened_elsewhere = `{"entries":[[1,{"tries":[5],"fewest_tries":1,"spring_steps":1}]]}`
+const stiffened_elsewhere = notebook_at(1, Entry { tries: [5], fewest_tries: 1, spring_steps: 1 })
 
 test "a shove lands by the round's newest spring, even if its tab hasn't heard of that" {
   tab = open_round(1)
   shove(tab, 1200ms)
   tab.key_down("space")
-  tab.store(:unsent, "notebook", stiffened_elsewhere, is_heard: false)
+  save_notebook(tab, stiffened_elsewhere, is_heard: false)
   wait(900ms)
   tab.key_up("space")
   expect spring(tab) == "Spring +0.20 s" and pins(tab) == ["1"]
@@ -188,7 +190,7 @@ test "a shove lands by the round's newest spring, even if its tab hasn't heard o
 test "two tabs that both press the button take one step, and lose no try" {
   tab = open_round(1)
   shove(tab, 1200ms)
-  tab.store(:unsent, "notebook", stiffened_elsewhere, is_heard: false)
+  save_notebook(tab, stiffened_elsewhere, is_heard: false)
   tab.click("Stiffer spring")
   expect spring(tab) == "Spring +0.20 s" and pins(tab) == ["1"]
 }

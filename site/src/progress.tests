@@ -1,8 +1,8 @@
-import json
 import test_tabs { BrowserTab, css, wait }
 import ./notebook { Entry, Notebook }
 import ./player {
-  bands, choose_round, hold_space, lose, open_muted, outcome, pats, pins, shove, total_pats,
+  bands, choose_round, hold_space, lose, notebook_at, open_muted, outcome, pats, pins, reopen_with,
+  shove, total_pats,
 }
 
 with test_tabs
@@ -113,7 +113,8 @@ test "a worse replay is only practice, and one that equals the score doesn't say
 }
 
 test "a best score from an earlier version of the page stands" {
-  tab = open_muted(notebook: `{"entries":[[2,{"tries":[],"fewest_tries":7}]],"open_at":2}`)
+  tab = open_muted()
+  reopen_with(tab, "notebook", `{"entries":[[2,{"tries":[],"fewest_tries":7}]],"open_at":2}`)
   expect total_pats(tab) == 2
   shove(tab, 2060ms)
   expect victory(tab)
@@ -204,7 +205,7 @@ test "every special that's been played can be reached with its tries and score, 
   }
 
   notebook.record(9 + wins, 0, false)
-  tab = open_muted(notebook: json.encode(notebook))
+  tab = open_muted(notebook: notebook)
   tab.click("Chef’s specials")
   var number = 9 + wins
 
@@ -221,7 +222,7 @@ test "every special that's been played can be reached with its tries and score, 
 }
 
 test "the last special leads nowhere, even once it's won" {
-  tab = open_muted(notebook: `{"open_at":100}`)
+  tab = open_muted(notebook: Notebook { open_at: 100 })
   shove(tab, 20ms * course.open(100).window.first)
   expect tab.texts(css(".victory button")) == ["Play again", "Stiffer spring"]
   tab.press_in("Next special", "enter")
@@ -229,7 +230,7 @@ test "the last special leads nowhere, even once it's won" {
 }
 
 test "a special's saved tries show what they did on the visit that made them" {
-  tab = open_muted(notebook: `{"entries":[[10,{"tries":[20,45],"fewest_tries":2}]],"open_at":10}`)
+  tab = open_muted(notebook: notebook_at(10, Entry { tries: [20, 45], fewest_tries: 2 }))
   expect tab.texts(css(".name"))
     == ["135 cm table · 7 cm melba", "100 cm table · 15 cm rye", "60 cm table · 9 cm brioche"]
   expect tab.texts(css(".pin.won")) == ["2"]

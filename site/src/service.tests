@@ -1,9 +1,10 @@
 // Playing a service's orders on the page.
 import random
 import test_tabs { BrowserTab, css, wait }
+import ./ledger { Ledger }
 import ./player {
   bands, choose_round, hold_space, lose, losing_time, open_muted, open_service, outcome, pins,
-  serve, shove, standing, total_pats, winning_time,
+  reopen_with, save_ledger, serve, shove, standing, total_pats, winning_time,
 }
 
 with test_tabs
@@ -134,8 +135,10 @@ test "a reload, a round and a second tab all carry on the same service" {
 test "a shove is ignored even if its tab hasn't heard that the order is finished" {
   tab = open_service()
   tab.key_down("space")
-  elsewhere = `{"services":[{"orders":[{"tries":[30],"is_served":true},{}]}]}`
-  tab.store(:unsent, "ledger", elsewhere, is_heard: false)
+  var elsewhere = Ledger()
+  expect elsewhere.record(elsewhere.place(), 30, true)
+  elsewhere.move_on(elsewhere.place())
+  save_ledger(tab, elsewhere, is_heard: false)
   wait(600ms)
   tab.key_up("space")
   expect standing(tab) == "Service 1, order 2 of 5: 23 shoves left"
@@ -269,8 +272,7 @@ test "a notebook or a ledger that can't be read leaves the other alone" {
   choose_round(tab, 1)
   shove(tab, losing_time)
   spoiled = each("notebook", "ledger")
-  tab.store(:unsent, spoiled, "crumbs", is_heard: false)
-  tab.reload()
+  reopen_with(tab, spoiled, "crumbs")
   expect pins(tab).size == if spoiled == "notebook" { 0 } else { 1 }
   tab.click("Service")
   expect pins(tab).size == if spoiled == "ledger" { 0 } else { 1 }

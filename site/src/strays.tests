@@ -1,9 +1,9 @@
 // Presses that aren't meant as shoves.
-import json
 import random
 import test_tabs { BrowserTab, css, wait }
-import ./ledger { Order }
-import ./player { Phone, Shover, open_muted, open_service, outcome, pins, standing }
+import ./player {
+  Phone, Shover, open_muted, open_service, outcome, pins, run_out, save_ledger, standing,
+}
 
 with test_tabs
 
@@ -13,9 +13,8 @@ test "for half a second after \"Next service\", a key can begin a try and a poin
   tab = open_service()
   tab.set_frame_rate(1)
   tab.click(css("summary"))
-  ended = json.encode(Order { tries: List.filled(24, 5) })
   for i, pause in [0ms, 150ms, 499ms, 500ms, 501ms, 1s] {
-    tab.store(:unsent, "ledger", "\{\"services\":[\{\"orders\":[{ended}]}]}")
+    save_ledger(tab, run_out(1))
     match (i + Int(shover)) % 3 {
       0 => tab.tap("Next service")
       1 => tab.click("Next service")
