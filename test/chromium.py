@@ -108,10 +108,10 @@ class Browser:
         self.send("Emulation.setCPUThrottlingRate", rate=slowed)
         self.reload(script)
 
-    def reload(self, script=""):
+    def reload(self, script="", until=(".caption", ["Hold to wind"])):
         added = self.send("Page.addScriptToEvaluateOnNewDocument", source=script)
         self.send("Page.navigate", url=self.url)
-        self.expect_soon(".caption", ["Hold to wind"])
+        self.expect_soon(*until)
         self.send("Page.removeScriptToEvaluateOnNewDocument", **added)
 
     def resize(self, width, height):

@@ -1,6 +1,8 @@
 import test_tabs { BrowserTab, css, wait }
 import ./notebook { Entry, Notebook }
-import ./player { Shover, choose_round, hold_space, notebook_at, open_muted, outcome, pins, shove }
+import ./player {
+  Shover, choose_round, hold_space, notebook_at, open_muted, outcome, pins, shove, tips,
+}
 
 with test_tabs
 
@@ -194,6 +196,13 @@ test "a click while Space is held neither restarts the wind nor ends it" {
   expect outcome(tab) == "Butter side down. You held for 0.80 s."
 }
 
+test "Space winds with Shift down" {
+  tab = open_muted()
+  tab.key_down("shift")
+  shove(tab, 1210ms)
+  expect tips(tab) == ["Try 1: 1.20 s"]
+}
+
 test "a new wind needn't wait for the last fall" {
   tab = open_muted()
   hold_space(tab, 310ms)
@@ -212,6 +221,18 @@ test "the dial gives the same shove as a hold of that length" {
   expect outcome(tab) == "Watch the butter…"
   wait(5s)
   expect tab.attribute(css(".scene .top"), "transform") == place
+}
+
+test "the dial keeps its hold in other rounds and the service, until a reload" {
+  tab = open_muted()
+  tab.click(css("summary"))
+  tab.type("Hold", "60")
+  choose_round(tab, 3)
+  tab.click("Service")
+  expect tab.is_visible("Shove at 1.20 s")
+  tab.reload()
+  tab.click(css("summary"))
+  expect tab.is_visible("Shove at 0.50 s")
 }
 
 test "the dial reaches every hold" {

@@ -114,6 +114,11 @@ pub fn outcome(tab: BrowserTab) -> Text { tab.texts(css(".outcome")).join("") }
 
 pub fn pins(tab: BrowserTab) -> List<Text> { tab.texts(css(".pin")) }
 
+// What each pin says of its try, such as "Try 1: 1.20 s".
+pub fn tips(tab: BrowserTab) -> List<Text> {
+  pins(tab).map(number => tab.name_of(css(".pin", text: number)))
+}
+
 // The pats of butter on a set round's tab.
 pub fn pats(tab: BrowserTab, number: Int) -> Int {
   tab.count(css(".rounds button:nth-child({number}) .earned"))

@@ -182,6 +182,23 @@ test "the chef's hat opens the first special that hasn't been won" {
   expect tab.texts(css("h2")) == ["Round 10. Chef’s special"]
 }
 
+test "while a special is open, the chef's hat keeps that one" {
+  tab = open_muted()
+  tab.set_frame_rate(4)
+  tab.click("Chef’s specials")
+  for time in [940ms, 700ms] {
+    shove(tab, time)
+    tab.click("Next round")
+  }
+
+  for _ in 0..2 { tab.click("Previous special") }
+  tab.click("Chef’s specials")
+  expect tab.texts(css("h2 span")) == ["Round 9."]
+  choose_round(tab, 1)
+  tab.click("Chef’s specials")
+  expect tab.texts(css("h2 span")) == ["Round 11."]
+}
+
 test "a special that's been won can be opened again" {
   tab = open_muted()
   tab.click("Chef’s specials")

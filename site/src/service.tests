@@ -4,7 +4,7 @@ import test_tabs { BrowserTab, css, wait }
 import ./ledger { Ledger }
 import ./player {
   bands, choose_round, hold_space, lose, losing_time, open_muted, open_service, outcome, pins,
-  reopen_with, save_ledger, serve, shove, standing, total_pats, winning_time,
+  reopen_with, save_ledger, serve, shove, standing, tips, total_pats, winning_time,
 }
 
 with test_tabs
@@ -102,6 +102,34 @@ test "a double click on the dial's button costs one shove, and leaves a win to l
   expect outcome(tab) == "Watch the butter…"
   wait(5s)
   expect standing(tab) == "Service 1, order 1 of 5: 23 shoves left" and tab.is_visible("Next order")
+}
+
+test "the dial takes the place of a wind that's under way" {
+  tab = open_service()
+  tab.click(css("summary"))
+  tab.key_down("space")
+  wait(300ms)
+  tab.click("Shove at 0.50 s")
+  wait(310ms)
+  tab.key_up("space")
+  wait(5s)
+  expect tips(tab) == ["Try 1: 0.50 s"]
+  expect standing(tab) == "Service 1, order 1 of 5: 23 shoves left"
+}
+
+test "a fall that's left for a round shows nothing there, and still serves its order" {
+  tab = open_service()
+  hold_space(tab, 600ms)
+  wait(500ms)
+  choose_round(tab, 1)
+  for pause in [0s, 5s] {
+    wait(pause)
+    expect tab.count(css(".pin, .stamp, .victory")) == 0
+  }
+
+  tab.click("Service")
+  expect tips(tab) == ["Try 1: 0.60 s"] and outcome(tab) == "This order is closed."
+  expect tab.texts(css(".victory h3, .shoves")) == ["Served in 1 try", "23 shoves left"]
 }
 
 test "a reload, a round and a second tab all carry on the same service" {

@@ -2,7 +2,8 @@
 import random
 import test_tabs { BrowserTab, css, wait }
 import ./player {
-  Phone, Shover, open_muted, open_service, outcome, pins, run_out, save_ledger, standing,
+  Phone, Shover, open_muted, open_service, outcome, pins, run_out, save_ledger, shove, standing,
+  tips,
 }
 
 with test_tabs
@@ -30,6 +31,17 @@ test "for half a second after \"Next service\", a key can begin a try and a poin
     expect standing(tab) == "Service 2, order 1 of 5: {24 - tries} shoves left"
     expect pins(tab).size == tries
   }
+}
+
+test "the mouse can begin a try straight after \"Next order\"" {
+  tab = open_service()
+  shove(tab, 600ms)
+  tab.click("Next order")
+  wait(150ms)
+  Shover.mouse.press(tab, 110ms)
+  wait(5s)
+  expect tips(tab) == ["Try 1: 0.10 s"]
+  expect standing(tab) == "Service 1, order 2 of 5: 22 shoves left"
 }
 
 // A path is in pixels from where the finger touched.
