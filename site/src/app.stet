@@ -6,12 +6,13 @@ import ./controls { Dial, Outcome, WindButton }
 import ./game
 import ./notebook { tries_for_three_pats, tries_for_two_pats }
 import ./progress { Briefing, OrderBriefing, OrderEnd, RoundPicker, Stiffness, Victory }
+import ./saves
 import ./scene { Scene }
 import ./sound { SoundButton }
 import ./toast { Side }
 
 view Page() {
-  if game.is_ready {
+  if saves.is_ready {
     <Laboratory/>
   } else {
     <p class="opening" role="status">"Setting the tables…"</p>

@@ -17,7 +17,7 @@ fn verdict(order: Order) -> Str {
 }
 
 pub view Bill(place: Place) {
-  live found = billing.bill(game.books, place.service)
+  live found = billing.bill(game.shown_ledger, place.service)
 
   // On a phone, the next order is a screen above the bill.
   fn start_next_service(click: PointerEvent) {

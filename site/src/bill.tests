@@ -1,5 +1,8 @@
 import test_tabs { BrowserTab, css, role, wait }
-import ./player { bands, choose_round, hold_space, lose, open_muted, open_service, outcome, pats, pins, reopen_with, serve, shove, standing, winning_time }
+import ./player {
+  bands, choose_round, hold_space, lose, open_muted, open_service, outcome, pats, pins, reopen_with,
+  serve, shove, standing, winning_time,
+}
 
 with test_tabs
 

@@ -16,14 +16,15 @@ pub data Bill {
 }
 
 // A service has no bill until it's over.
-pub fn bill(books: Ledger, number: ServiceNumber) -> Bill? {
-  claim (result is not none) == (number <= books.services.size and books.service(number).is_over())
+pub fn bill(ledger: Ledger, number: ServiceNumber) -> Bill? {
+  claim (result is not none)
+    == (number <= ledger.services.size and ledger.service(number).is_over())
   claim if result is some(made) {
-    made.score == books.services[number - 1].score()
+    made.score == ledger.services[number - 1].score()
       and made.orders.size == 5
-      and (every i, order in made.orders { order == books.service(number).order(i + 1) })
+      and (every i, order in made.orders { order == ledger.service(number).order(i + 1) })
       and made.slices == slices(menu.setups_of(number), made.orders)
-      and made.earlier_scores == books.services[..number - 1].map(service => service.score())
+      and made.earlier_scores == ledger.services[..number - 1].map(service => service.score())
   }
 
   // The best is a score that's been made, and none is higher.
@@ -47,11 +48,11 @@ pub fn bill(books: Ledger, number: ServiceNumber) -> Bill? {
     }
   }
 
-  service = try books.services.get(number - 1)
+  service = try ledger.services.get(number - 1)
   if not service.is_over() { return none }
   orders = List.filled_by(last_order, i => service.order(i + 1))
   score = service.score()
-  earlier_scores = books.services[..number - 1].map(earlier => earlier.score())
+  earlier_scores = ledger.services[..number - 1].map(earlier => earlier.score())
   earlier_best = earlier_scores.max() else score
   Bill {
     orders,

@@ -1,5 +1,4 @@
 // The state of play, and the things that a player can do to it.
-import storage
 import ./course { RoundNumber }
 import ./fall { Landing }
 import ./ledger { Ledger }
@@ -7,6 +6,7 @@ import ./menu { Place }
 import ./notebook { Notebook }
 import ./pusher { Hold, Steps, hold_after }
 import ./replay { Replay, Still }
+import ./saves
 
 // What's holding the button down. Nothing else can let it go.
 pub type Grip = keyboard(Text) | pointer(Int)
@@ -16,30 +16,18 @@ pub type Venue = round(RoundNumber) | order(Place)
 
 data Wind { grip: Grip, began_ms: F64 }
 
-// Earlier versions of the page saved here. It stands in until this one first saves.
-live saved_earlier = storage.slot("notebook", Notebook {})
+// Until a try's slices land, the page shows the notebook and the ledger from before it.
+var notebook_before_fall = Notebook {}
+var ledger_before_fall = Ledger()
 
-// A try is saved as it's made, so a reload can't take it back, and in the area that outlasts a
-// crash. Until its slices land, the page shows the notebook and the ledger from before it.
-live saved =
-  storage.slot("notebook", @saved_earlier.value, area: :unsent, on.outside_change: follow_spring())
+pub live shown_notebook = if @is_falling { @notebook_before_fall } else { saves.notebook.value }
 
-live saved_ledger = storage.slot("ledger", Ledger(), area: :unsent)
-var notes_before = Notebook {}
-var books_before = Ledger()
-pub live notes = if @is_falling { @notes_before } else { @saved.value }
-pub live books = if @is_falling { @books_before } else { @saved_ledger.value }
+pub live shown_ledger = if @is_falling { @ledger_before_fall } else { saves.ledger.value }
 
-// What a crash took is put back a moment after the page opens, and a save before then would take
-// its place. So the page has nothing to press until this is true.
-pub var is_ready = false
-
-live opens_at_service = storage.slot("opens_at_service", false)
-
-pub var venue: Venue = if @opens_at_service.value {
-  :order(@saved_ledger.value.place())
+pub var venue: Venue = if saves.opens_at_service.value {
+  :order(saves.ledger.value.place())
 } else {
-  :round(@saved.value.open_at)
+  :round(saves.notebook.value.open_at)
 }
 
 live own_round = match @venue {
@@ -47,11 +35,16 @@ live own_round = match @venue {
   :order(place) => menu.open(place)
 }
 
-live spring_steps: Steps = if @venue is :round(number) {
-  @notes.entry(number).spring_steps
+// An order has only its own spring.
+live stored_steps: Steps = if @venue is :round(number) {
+  saves.notebook.value.entry(number).spring_steps
 } else {
   0
 }
+
+// A shove that's shown keeps the spring that it was made with, whatever another tab has stored.
+var steps_of_shove: Steps = 0
+live spring_steps = if @shown is none { @stored_steps } else { @steps_of_shove }
 
 // The page never saves a spring that fails its trials, but a notebook can be written by hand.
 pub live round = @own_round.stiffened(@spring_steps) else @own_round
@@ -66,17 +59,19 @@ pub live next_step: Steps? = {
 }
 
 pub live tries = match @venue {
-  :round(number) => @notes.entry(number).tries
-  :order(place) => @books.order(place).tries
+  :round(number) => @shown_notebook.entry(number).tries
+  :order(place) => @shown_ledger.order(place).tries
 }
 
 // A shove is paid for as it's made, which says nothing about how it will land.
-pub live shoves_left = @saved_ledger.value.services.last()?.shoves_left() else panic("it's empty")
+pub live shoves_left = saves.ledger.value.services.last()?.shoves_left() else panic("it's empty")
 
 // The order is won, or its service is over. The page mustn't show that until the slices rest.
-live is_closed = @venue is :order(place) and not @saved_ledger.value.takes_shove(place)
+live is_closed = @venue is :order(place) and not saves.ledger.value.takes_shove(place)
 pub live looks_closed = @is_closed and not @is_falling
-pub live has_run_out = @venue is :order(place) and @books.service(place.service).shoves_left() == 0
+
+pub live has_run_out =
+  @venue is :order(place) and @shown_ledger.service(place.service).shoves_left() == 0
 
 // How many tries it took to win, on the strip as it stands.
 pub live won_in: Int? = @tries.find_where(hold => @round.is_won_by(hold)).map(index => index + 1)
@@ -143,24 +138,24 @@ pub fn unwind() { @wind = none }
 pub fn go_to(chosen: Venue) {
   set_tables()
   @venue = chosen
-  @opens_at_service.set(chosen is :order(_))
-  if chosen is :round(number) { @saved.change(it => it.open_at = number) }
+  saves.opens_at_service.set(chosen is :order(_))
+  if chosen is :round(number) { saves.notebook.change(it => it.open_at = number) }
 }
 
 pub fn wipe_strip(number: RoundNumber) {
   set_tables()
-  @saved.change(it => it.wipe_strip(number))
+  saves.notebook.change(it => it.wipe_strip(number))
 }
 
 pub fn stiffen(number: RoundNumber, steps: Steps) {
   set_tables()
-  @saved.change(it => it.stiffen(number, steps))
+  saves.notebook.change(it => it.stiffen(number, steps))
 }
 
 // Goes to the next order, or from a bill to the next service.
 pub fn move_on(from: Place) {
-  @saved_ledger.change(it => it.move_on(from))
-  go_to(:order(@saved_ledger.value.place()))
+  saves.ledger.change(it => it.move_on(from))
+  go_to(:order(saves.ledger.value.place()))
 }
 
 fn Wind.hold_at(self, now_ms: F64) -> Hold {
@@ -189,14 +184,16 @@ pub fn shove(hold: Hold) {
   set_tables()
 
   // The try joins the newest strip, so it has to be made with that strip's spring.
-  @saved.read_again()
+  saves.notebook.read_again()
   is_win = @round.is_won_by(hold)
-  (@notes_before, @books_before) = (@saved.value, @saved_ledger.value)
+  @steps_of_shove = @stored_steps
+  @notebook_before_fall = saves.notebook.value
+  @ledger_before_fall = saves.ledger.value
   match @venue {
-    :round(number) => @saved.change(it => it.record(number, hold, is_win))
+    :round(number) => saves.notebook.change(it => it.record(number, hold, is_win))
 
     // This tab may not have heard yet that another has finished the order.
-    :order(place) => if not @saved_ledger.change(it => it.record(place, hold, is_win)) { return }
+    :order(place) => if not saves.ledger.change(it => it.record(place, hold, is_win)) { return }
   }
 
   @shown = Replay(@round.setup, hold)
@@ -222,38 +219,17 @@ task follow_wind {
   }
 }
 
-// Nothing says when the saves are back, or that none were lost. But Storage does its slow work in
-// order, so it answers about a file only after that. It doesn't matter that there's no such file.
-task wait_for_saves {
-  _ = await Storage.get_file("any")
-  @is_ready = true
-}
-
-// A browser whose storage never answers can still play.
-task stop_waiting_for_saves {
-  run while not @is_ready
-
-  await sleep(10s)
-  @is_ready = true
-}
-
-// Another tab may finish the order that's open here, or move on from it.
+// Another tab may change this round's spring, finish this order or move on from it.
 task follow_other_tabs {
-  restart on @venue, @saved_ledger.value
+  restart on @venue, @stored_steps, saves.ledger.value
 
-  reached = @saved_ledger.value.place()
+  if @spring_steps != @stored_steps { set_tables() }
   if @is_closed { unwind() }
+  reached = saves.ledger.value.place()
   if @venue is :order(place) and place != reached {
     set_tables()
     @venue = :order(reached)
   }
-}
-
-// Another tab may change this round's spring, and the shove that's shown was made with the old one.
-fn follow_spring() {
-  :round(number) = @venue else return
-  has_changed = @saved.value.entry(number).spring_steps != @notes_before.entry(number).spring_steps
-  if has_changed and @shown is not none { set_tables() }
 }
 
 // A button that's let go in another window is never reported.

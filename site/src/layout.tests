@@ -1,7 +1,10 @@
 import test_tabs { BoundingBox, BrowserTab, css, wait }
 import ./course
 import ./notebook { Entry, Notebook }
-import ./player { Phone, choose_round, losing_time, notebook_at, open_muted, open_service, outcome, run_out, save_ledger, serve, shove, spring, standing, winning_time }
+import ./player {
+  Phone, choose_round, losing_time, notebook_at, open_muted, open_service, outcome, run_out,
+  save_ledger, serve, shove, spring, standing, winning_time,
+}
 
 with test_tabs
 

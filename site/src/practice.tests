@@ -1,7 +1,10 @@
 // Practice with a stiffer spring.
 import test_tabs { BrowserTab, css, wait }
 import ./notebook { Entry }
-import ./player { bands, choose_round, hold_space, lose, notebook_at, open_muted, outcome, pats, pins, reopen_with, save_notebook, shove, spring, standing }
+import ./player {
+  bands, choose_round, hold_space, lose, notebook_at, open_muted, outcome, pats, pins, reopen_with,
+  save_notebook, shove, spring, standing,
+}
 
 with test_tabs
 

@@ -11,10 +11,15 @@ import ./pusher { as_seconds }
 pub view RoundPicker() {
   special: Venue = match game.venue {
     :round(number) if number > set_rounds => game.venue
-    else => :round(game.notes.next_special())
+    else => :round(game.shown_notebook.next_special())
   }
 
-  service: Venue = if game.venue is :order(_) { game.venue } else { :order(game.books.place()) }
+  service: Venue = if game.venue is :order(_) {
+    game.venue
+  } else {
+    :order(game.shown_ledger.place())
+  }
+
   venues = List.filled_by(set_rounds, i => Venue.round(i + 1)) + [special, service]
 
   <tabs.Tabs
@@ -38,7 +43,7 @@ view RoundLabel(number: RoundNumber) {
   <span class="label" data-tip={course.title(number)}>
     if number <= set_rounds {
       <span><span class="sr-only">"Round "</span>"{number}"</span>
-      <Pats count={game.notes.entry(number).pats()}/>
+      <Pats count={game.shown_notebook.entry(number).pats()}/>
     } else {
       <Icon name={icons.chef_hat}/>
       <span class="sr-only">"Chef’s specials"</span>
@@ -71,11 +76,11 @@ pub view OrderBriefing(place: Place) {
 // Each special is opened by winning the one before, so these reach all that have been played.
 view SpecialPicker(number: RoundNumber) {
   previous = if number - 1 > set_rounds { RoundNumber.of(number - 1) } else { none }
-  next = if game.notes.has_won(number) { RoundNumber.of(number + 1) } else { none }
+  next = if game.shown_notebook.has_won(number) { RoundNumber.of(number + 1) } else { none }
 
   <div class="specials">
     <Step label="Previous special" to={previous}><Icon name={icons.chevron_left}/></Step>
-    <Pats count={game.notes.entry(number).pats()}/>
+    <Pats count={game.shown_notebook.entry(number).pats()}/>
     <Step label="Next special" to={next}><Icon name={icons.chevron_right}/></Step>
   </div>
 }
@@ -101,7 +106,7 @@ pub view Stiffness() {
 
 pub view Victory(number: RoundNumber) {
   tries = game.won_in else return
-  entry = game.notes.entry(number)
+  entry = game.shown_notebook.entry(number)
 
   <section class="victory" aria-label="Round won">
     <div>
@@ -129,7 +134,7 @@ pub view Victory(number: RoundNumber) {
 pub view OrderEnd(place: Place) {
   if not game.looks_closed { return }
 
-  service = game.books.service(place.service)
+  service = game.shown_ledger.service(place.service)
 
   <section class="victory" aria-label="End of the order">
     <div>
