@@ -5,11 +5,13 @@ import ./chart { Chart }
 import ./controls { Dial, Outcome, WindButton }
 import ./game
 import ./notebook { tries_for_three_pats, tries_for_two_pats }
+import ./playback
 import ./progress { Briefing, OrderBriefing, OrderEnd, RoundPicker, Stiffness, Victory }
 import ./saves
 import ./scene { Scene }
 import ./sound { SoundButton }
 import ./toast { Side }
+import ./wind
 
 view Page() {
   if saves.is_ready {
@@ -35,7 +37,7 @@ view Laboratory() {
   <main
     class.tabbing={@is_tabbing}
     on.keydown={hear_key(event)}
-    on.keydown.escape={game.unwind()}
+    on.keydown.escape={wind.unwind()}
     on.keyup={controls.release_key(event)}
   >
     <header>
@@ -50,7 +52,7 @@ view Laboratory() {
       <div class="stage">
         <Scene/>
         <Stiffness/>
-        if not game.is_winding and not game.is_falling {
+        if not wind.is_winding and not playback.is_falling {
           match game.venue {
             :round(number) => <Victory number={number}/>
             :order(place) => <OrderEnd place={place}/>
@@ -71,7 +73,7 @@ view Laboratory() {
       if game.venue is :order(place) { <Bill place={place}/> }
     </tabs.Panel>
     // A tooltip that's showing keeps Escape to itself.
-    if not game.is_winding { <Tooltips/> }
+    if not wind.is_winding { <Tooltips/> }
   </main>
 }
 

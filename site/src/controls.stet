@@ -1,10 +1,33 @@
 // The button that winds the pusher, and the line that says what came of it.
 import browser
-import ./game { Grip }
+import ./game
 import ./keys { is_shortcut, time_of }
+import ./playback
 import ./pusher { Hold, as_seconds, full_wind }
 import ./round { tally }
+import ./wind { Grip }
 import ./wording
+
+fn press(held_by: Grip, now_ms: F64) {
+  if not wind.is_winding { game.start_wind(held_by, now_ms) }
+}
+
+// The hold comes from the events' own times, so a slow frame can't change it.
+fn release(held_by: Grip, now_ms: F64) {
+  if wind.is_held_by(held_by) { game.shove(wind.hold_at(now_ms)) }
+}
+
+fn let_slip(held_by: Grip) {
+  if wind.is_held_by(held_by) { wind.unwind() }
+}
+
+// A button that's let go in another window is never reported.
+task unwind_on_leaving {
+  loop {
+    await Window.wait_for(["blur", "visibilitychange"])
+    wind.unwind()
+  }
+}
 
 // With Option down, a Mac gives Space another name.
 fn grip(event: KeyEvent) -> Grip {
@@ -12,12 +35,12 @@ fn grip(event: KeyEvent) -> Grip {
 }
 
 // A key that has begun a wind stays ours until it's let go, whatever else is down.
-fn is_ours(event: KeyEvent) -> Bool { not is_shortcut(event) or game.is_held_by(grip(event)) }
+fn is_ours(event: KeyEvent) -> Bool { not is_shortcut(event) or wind.is_held_by(grip(event)) }
 
 pub fn press_key(event: KeyEvent) {
   if not is_ours(event) { return }
   event.prevent_default()
-  if not event.repeat { game.press(grip(event), time_of(event)) }
+  if not event.repeat { press(grip(event), time_of(event)) }
 }
 
 pub fn release_key(event: KeyEvent) {
@@ -25,7 +48,7 @@ pub fn release_key(event: KeyEvent) {
 
   // Space winds, so it mustn't also click whichever button has the focus.
   if event.key == " " { event.prevent_default() }
-  game.release(grip(event), time_of(event))
+  release(grip(event), time_of(event))
 }
 
 // The second tap of a double tap on "Next service" may land on a button that shoves.
@@ -43,20 +66,18 @@ const swipe_px = 40.0
 var touched_at = (0.0, 0.0)
 
 fn press_pointer(event: PointerEvent) {
-  if game.is_winding or is_ignored(event.time_stamp) { return }
+  if wind.is_winding or is_ignored(event.time_stamp) { return }
   @touched_at = (event.client_x, event.client_y)
-  game.press(:pointer(event.id), event.time_stamp)
+  press(:pointer(event.id), event.time_stamp)
 }
 
 fn release_pointer(event: PointerEvent) {
   follow_finger(event)
-  game.release(:pointer(event.id), event.time_stamp)
+  release(:pointer(event.id), event.time_stamp)
 }
 
 fn follow_finger(event: PointerEvent) {
-  if event.touch and path_of(event).any(((x, y)) => is_swipe(x, y)) {
-    game.let_slip(:pointer(event.id))
-  }
+  if event.touch and path_of(event).any(((x, y)) => is_swipe(x, y)) { let_slip(:pointer(event.id)) }
 }
 
 fn is_swipe(x: F64, y: F64) -> Bool { (x - @touched_at.0).hypot(y - @touched_at.1) > swipe_px }
@@ -78,23 +99,23 @@ fn follow_main_button(event: PointerEvent) {
 }
 
 pub view WindButton() {
-  wound = if game.is_winding { game.needle else 0 } else { 0 }
+  wound = wind.hold else 0
 
   // Having an on.pointermove keeps the pointer, so that it can be let go outside the button.
   <button
     class="plain wind"
-    class.held={game.is_winding}
+    class.held={wind.is_winding}
     aria-label="Hold to wind"
     aria-disabled={game.looks_closed}
     on.pointerdown={if event.button == 0 { press_pointer(event) }}
     on.pointermove={if event.touch { follow_finger(event) } else { follow_main_button(event) }}
     on.pointerup={release_pointer(event)}
-    on.pointercancel={game.let_slip(:pointer(event.id))}
+    on.pointercancel={let_slip(:pointer(event.id))}
     on.contextmenu.prevent={}
     on.keydown={if event.key == "Enter" { press_key(event) }}
   >
     <span class="caption">
-      if not game.is_winding {
+      if not wind.is_winding {
         "Hold to wind"
       } else if wound == full_wind {
         "Fully wound"
@@ -103,7 +124,7 @@ pub view WindButton() {
       }
     </span>
     <span class="advice">
-      if game.is_winding {
+      if wind.is_winding {
         "Let go to shove"
       } else if game.looks_closed {
         "Out of use"
@@ -124,7 +145,10 @@ pub view Dial() {
   fn shove(click: PointerEvent) {
     began_ms = @pressed_ms.take() else click.time_stamp
     is_by_key = click.click_count == 0
-    if is_by_key or not is_ignored(began_ms) { game.shove(@hold) }
+    if not is_by_key and is_ignored(began_ms) { return }
+
+    // A shove that's already falling isn't made again, so a double click is one try.
+    if not (playback.is_falling and playback.hold == @hold) { game.shove(@hold) }
   }
 
   <details class="dial">
@@ -153,10 +177,10 @@ pub view Dial() {
 
 pub view Outcome() {
   <p class="outcome" role="status">
-    if game.finished is some(hold) {
+    if playback.finished is some(hold) {
       <strong>{wording.outcome(tally(game.round.landings(hold)))}</strong>
       " You held for {as_seconds(hold)}."
-    } else if game.is_falling {
+    } else if playback.is_falling {
       "Watch the butter…"
     } else if game.looks_closed {
       "This order is closed."

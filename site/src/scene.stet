@@ -3,6 +3,7 @@ import ./camera
 import ./fall { Face }
 import ./furniture { Pusher, Table }
 import ./game
+import ./playback
 import ./replay { Still }
 import ./room { Gauge, Room }
 import ./station { Station }
@@ -27,7 +28,7 @@ pub view Scene() {
       </g>
     }
   </svg>
-  if game.finished is some(hold) and game.round.is_won_by(hold) { <Confetti/> }
+  if playback.finished is some(hold) and game.round.is_won_by(hold) { <Confetti/> }
 }
 
 // The multipliers only scatter the pats.

@@ -3,6 +3,8 @@ import browser
 import icons { Icon }
 import storage
 import ./game
+import ./playback
+import ./wind
 
 const notches_per_click = 5
 
@@ -38,7 +40,7 @@ fn play(from: F64, to: F64, seconds: F64, volume: F64 = 0.2) {
 }
 
 task ratchet {
-  run while game.is_winding
+  run while wind.is_winding
   restart on @clicks
 
   pitch = 400.0 + 30.0 * F64(@clicks)
@@ -46,7 +48,7 @@ task ratchet {
 }
 
 task twang {
-  run while game.is_falling
+  run while playback.is_falling
 
   play(110.0, 330.0, 0.25)
 }
