@@ -6,6 +6,7 @@ import ./controls { Dial, Outcome, WindButton }
 import ./game
 import ./notebook { tries_for_three_pats, tries_for_two_pats }
 import ./playback
+import ./presses
 import ./progress { Briefing, OrderBriefing, OrderEnd, RoundPicker, Stiffness, Victory }
 import ./saves
 import ./scene { Scene }
@@ -26,19 +27,19 @@ view Laboratory() {
   // frame it. That's wanted for Tab, but not for a wind.
   var is_tabbing = false
 
-  fn hear_key(event: KeyEvent) {
+  fn follow_tabbing(event: KeyEvent) {
     if event.key == "Tab" { @is_tabbing = true }
-    if event.key == " " {
-      @is_tabbing = false
-      controls.press_key(event)
-    }
+    if presses.is_space(event) { @is_tabbing = false }
   }
 
   <main
     class.tabbing={@is_tabbing}
-    on.keydown={hear_key(event)}
-    on.keydown.escape={wind.unwind()}
-    on.keyup={controls.release_key(event)}
+    on.keydown={
+      follow_tabbing(event)
+      presses.key_down_anywhere(event)
+    }
+    on.keydown.escape={presses.escape()}
+    on.keyup={presses.key_up_anywhere(event)}
   >
     <header>
       <h1>

@@ -1,10 +1,10 @@
 // The bill, which shows once a service is over.
 import icons { Icon }
 import ./billing
-import ./controls
 import ./game
 import ./ledger { Order }
 import ./menu { Place, last_service }
+import ./presses
 
 fn verdict(order: Order) -> Str {
   if order.is_served {
@@ -21,9 +21,8 @@ pub view Bill(place: Place) {
 
   // On a phone, the next order is a screen above the bill.
   fn start_next_service(click: PointerEvent) {
-    controls.ignore_double_tap(click)
     Window.scroll("html", 0, 0)
-    game.move_on(place)
+    presses.click_next_service(click, place)
   }
 
   bill = @found else return

@@ -2,8 +2,8 @@
 import widgets/list_keys
 import ./camera { shows_butter }
 import ./game
-import ./keys { is_shortcut }
 import ./pins
+import ./presses { is_shortcut }
 import ./pusher { Hold, full_wind, notch_ms }
 import ./station { Station }
 import ./strip { Row }

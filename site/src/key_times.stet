@@ -1,8 +1,5 @@
-// What a key's event means, and when it happened.
+// When a key went down or came up, by the keyboard's own time.
 import browser
-
-// A key that's pressed with Ctrl, Alt or Cmd belongs to the browser or the computer.
-pub fn is_shortcut(event: KeyEvent) -> Bool { event.ctrl or event.alt or event.meta }
 
 // With nothing focused, a handler is given a copy of the event, whose time is when the page got
 // round to it. This is the event that it was copied from, or else the handler's own.
@@ -20,9 +17,14 @@ fn note(event: KeyboardEvent) {
   if not is_copy { @original = event }
 }
 
-// When the key went down or came up, by the keyboard's own time.
 pub fn time_of(event: KeyEvent) -> F64 {
-  // A page test in Chromium gives handlers a clock of its own, which the original isn't on.
-  if browser.event_of(event.handle)?.time_stamp != event.time_stamp { return event.time_stamp }
+  if is_on_test_clock(event) { return event.time_stamp }
   @original?.time_stamp else panic("the window hears every key first")
+}
+
+// This is never true for a player, but it has to stay. A page test in Chromium skips through its
+// waits, and only the handler's event is given that test's time. By the original's real time, every
+// hold in those tests would be wrong. test/timing.py covers the path that a player's keys take.
+fn is_on_test_clock(event: KeyEvent) -> Bool {
+  browser.event_of(event.handle)?.time_stamp != event.time_stamp
 }
