@@ -20,7 +20,7 @@ test "the tables, the strip and the button fit on one screen" {
 
 test "Tab and the arrows can bring up all that any tooltip says" {
   set_time_limit(120s)
-  tab = open_muted(notebook: notebook_at(1, Entry { tries: [5, 5, 90, 60], fewest_tries: 4 }))
+  tab = open_muted(notebook: notebook_at(1, Entry { tries: [5, 5, 90, 60], score: 4 }))
   tab.set_frame_rate(4)
   var unread = "[data-tip]"
   expect tab.count(css(unread)) > 0

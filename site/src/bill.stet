@@ -39,7 +39,7 @@ pub view Bill(place: Place) {
     </div>
     <Orders orders={bill.orders}/>
     <dl>
-      <Figure name="Orders served" amount={bill.orders.count(order => order.is_served)}/>
+      <Figure name="Orders served" amount={bill.served}/>
       <Figure name="Slices saved" amount={bill.slices.up}/>
       <Figure name="Slices lost" amount={bill.slices.down}/>
       <Figure name="Score" amount={bill.score} class="score"/>

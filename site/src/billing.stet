@@ -7,6 +7,7 @@ import ./round { Setup, Tally, shove, tally }
 
 pub data Bill {
   orders: List<Order>,
+  served: Int,
   slices: Tally,
   score: Int,
   earlier_scores: List<Int>,
@@ -21,6 +22,7 @@ pub fn bill(ledger: Ledger, number: ServiceNumber) -> Bill? {
     == (number <= ledger.services.size and ledger.service(number).is_over())
   claim if result is some(made) {
     made.score == ledger.services[number - 1].score()
+      and made.served == ledger.services[number - 1].served()
       and made.orders.size == 5
       and (every i, order in made.orders { order == ledger.service(number).order(i + 1) })
       and made.slices == slices(menu.setups_of(number), made.orders)
@@ -56,6 +58,7 @@ pub fn bill(ledger: Ledger, number: ServiceNumber) -> Bill? {
   earlier_best = earlier_scores.max() else score
   Bill {
     orders,
+    served: service.served(),
     slices: slices(menu.setups_of(number), orders),
     score,
     earlier_scores,

@@ -1,14 +1,8 @@
 // The rounds in the order that they're played. These are only proposals, for `offer` to judge.
-import ./round { Round, Setup, offer }
-import ./pusher { Preload }
+import ./round { Round, Setup, laid, offer }
 import ./specials
-import ./station { Bread, Height, Station }
 
 data Plan { title: Text, remark: Text, setup: Setup }
-
-pub fn laid(preload: Preload, tables: [(Height, Bread)]) -> Setup {
-  Setup { preload, stations: tables.map(((height_cm, bread)) => Station { height_cm, bread }) }
-}
 
 // Tables go from the lowest to the highest.
 const plans: List<Plan> = [

@@ -82,7 +82,7 @@ test "a phone shows all of every round, even beside the largest victory panel" {
   first = each(0..10) * 10 + 1
   var notebook = Notebook { open_at: first }
   for number in first..first + 10 {
-    notebook.entries[number] = Entry { tries: List.filled(10, 0) + [120], fewest_tries: 100 }
+    notebook.entries[number] = Entry { tries: List.filled(10, 0) + [120], score: 100 }
   }
 
   tab = open_muted(notebook: notebook)
@@ -130,7 +130,7 @@ test "a phone shows all of every round with its stiffest spring" {
   var notebook = Notebook { open_at: first }, times = List<Duration>()
   for number in first..first + 10 {
     var stiffest = course.open(number)
-    var entry = Entry { tries: List.filled(10, 0), fewest_tries: 100 }
+    var entry = Entry { tries: List.filled(10, 0), score: 100 }
     while stiffest.stiffened(1) is some(stiffer) {
       stiffest = stiffer
       entry.spring_steps += 1
@@ -181,7 +181,7 @@ test "on a phone, the button and the tracks stay put through a wind, a fall and 
 test "a phone can scroll to all the rest" {
   set_time_limit(120s)
   phone = each(Phone.all)
-  tab = open_muted(notebook: notebook_at(9, Entry { tries: [50], fewest_tries: 1 }))
+  tab = open_muted(notebook: notebook_at(9, Entry { tries: [50], score: 1 }))
   tab.resize(phone.width, phone.height)
   tab.click(css("summary"))
 
@@ -198,7 +198,7 @@ test "a phone can scroll to all the rest" {
 test "on a phone that's been scrolled, a wind after a win moves nothing" {
   set_time_limit(120s)
   phone = each(Phone.all)
-  tab = open_muted(notebook: notebook_at(1, Entry { tries: [60], fewest_tries: 7 }))
+  tab = open_muted(notebook: notebook_at(1, Entry { tries: [60], score: 7 }))
   tab.set_frame_rate(2)
   tab.resize(phone.width, phone.height)
   tab.click(css("summary"))

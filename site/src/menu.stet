@@ -1,8 +1,6 @@
 // The orders of every service. They were drawn at random from the setups that keep the rules in
 // menu.tests, and are written out so that one opens without a search. `offer` still judges each.
-import ./course { laid }
-import ./round { Round, Setup, offer }
-import ./specials { is_challenging }
+import ./round { Round, Setup, laid, offer }
 
 pub const last_service = 30
 pub const last_order = 5
@@ -25,9 +23,7 @@ pub fn open(place: Place) -> Round {
 
   round =
     offer(setups_of(place.service)[place.order - 1]) else panic("an order failed its trial runs")
-  if not is_challenging(round, most_winning_holds[place.order - 1]) {
-    panic("an order is too easy")
-  }
+  if not round.is_challenging(most_winning_holds[place.order - 1]) { panic("an order is too easy") }
 
   round
 }

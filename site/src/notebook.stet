@@ -3,11 +3,11 @@ import json { Json }
 import ./course { RoundNumber, last_round, set_rounds }
 import ./pusher { Hold, Steps }
 
-// `fewest_tries` is the round's score, which is how many tries its first win took. Saved notebooks
-// have it under that name, and one from an earlier version of the page may hold a later win's.
+// The score is how many tries the round's first win took. An earlier version of the page kept the
+// best win's, and saved notebooks still have it under that version's name.
 // The tries were all made with a spring that's `spring_steps` stiffer than the round's own.
-pub data Entry { tries: List<Hold> = [], fewest_tries: Int? = none, spring_steps: Steps = 0 }
-pub Entry is Json
+pub data Entry { tries: List<Hold> = [], score: Int? = none, spring_steps: Steps = 0 }
+pub Entry is Json { score as "fewest_tries" }
 
 // The entries are by round number.
 pub data Notebook { entries: Map<Int, Entry> = Map(), open_at: RoundNumber = 1 }
@@ -15,7 +15,7 @@ pub Notebook is Json
 
 pub fn Notebook.entry(self, number: Int) -> Entry { @entries.get(number) else Entry {} }
 
-pub fn Notebook.has_won(self, number: Int) -> Bool { @entry(number).fewest_tries is not none }
+pub fn Notebook.has_won(self, number: Int) -> Bool { @entry(number).score is not none }
 
 pub fn Notebook.next_special(self) -> RoundNumber {
   // It's the first special that hasn't been won. Once they all have, it's the first of all.
@@ -40,9 +40,9 @@ pub fn Notebook.record(edit self, number: Int, hold: Hold, is_win: Bool) {
 
   // The score changes just when a win is the round's first.
   claim if is_win and not old @has_won(number) {
-    @entry(number).fewest_tries == @entry(number).tries.size
+    @entry(number).score == @entry(number).tries.size
   } else {
-    @entry(number).fewest_tries == old @entry(number).fewest_tries
+    @entry(number).score == old @entry(number).score
   }
 
   // No try ever costs a player butter that they've earned.
@@ -55,15 +55,13 @@ pub fn Notebook.record(edit self, number: Int, hold: Hold, is_win: Bool) {
 
   edit entry = @entries.get_or_insert(number, Entry {})
   entry.tries.push(hold)
-  if is_win and entry.fewest_tries is none { entry.fewest_tries = entry.tries.size }
+  if is_win and entry.score is none { entry.score = entry.tries.size }
 }
 
 // This also goes back to the round's own spring.
 pub fn Notebook.wipe_strip(edit self, number: Int) {
   claim @entry(number).tries.is_empty() and @entry(number).spring_steps == 0
-  claim every other: Int {
-    @entry(other).fewest_tries == (old self).entry(other).fewest_tries
-  }
+  claim every other: Int { @entry(other).score == (old self).entry(other).score }
 
   claim every other: Int { other == number or @entry(other) == (old self).entry(other) }
   claim @open_at == old @open_at
@@ -79,7 +77,7 @@ pub fn Notebook.stiffen(edit self, number: Int, steps: Steps) {
   spec before = old @entry(number)
   claim @entry(number)
     == if old @has_won(number) and steps == before.spring_steps + 1 {
-      Entry { tries: [], fewest_tries: before.fewest_tries, spring_steps: steps }
+      Entry { tries: [], score: before.score, spring_steps: steps }
     } else {
       before
     }
@@ -88,9 +86,7 @@ pub fn Notebook.stiffen(edit self, number: Int, steps: Steps) {
   claim @open_at == old @open_at
 
   // It changes no score, and no try with the new spring can, since the round already has one.
-  claim every other: Int {
-    @entry(other).fewest_tries == (old self).entry(other).fewest_tries
-  }
+  claim every other: Int { @entry(other).score == (old self).entry(other).score }
 
   claim @entry(number).spring_steps == before.spring_steps or @has_won(number)
 
@@ -105,22 +101,22 @@ pub const tries_for_two_pats = 10
 
 // A win earns up to three pats of butter.
 pub fn Entry.pats(self) -> Int {
-  claim 0 <= result <= 3 and (result == 0) == (@fewest_tries is none)
-  claim if @fewest_tries is some(score) {
+  claim 0 <= result <= 3 and (result == 0) == (@score is none)
+  claim if @score is some(score) {
     (result == 3) == (score <= 5) and (result >= 2) == (score <= 10)
   }
 
-  tries = @fewest_tries else return 0
+  tries = @score else return 0
   if tries <= tries_for_three_pats { 3 } else if tries <= tries_for_two_pats { 2 } else { 1 }
 }
 
 expect Entry {}.pats() == 0
-expect [5, 6, 10, 11].map(tries => Entry { fewest_tries: tries }.pats()) == [3, 2, 2, 1]
+expect [5, 6, 10, 11].map(tries => Entry { score: tries }.pats()) == [3, 2, 2, 1]
 
 test "a round is scored by the try that first won it" {
   var notebook = Notebook {}
   for is_win in [false, false, true, false, true] { notebook.record(1, 40, is_win) }
-  expect notebook.entry(1) == Entry { tries: [40, 40, 40, 40, 40], fewest_tries: 3 }
+  expect notebook.entry(1) == Entry { tries: [40, 40, 40, 40, 40], score: 3 }
 }
 
 test "later games leave the score alone, whether they take more tries or fewer" {
@@ -128,7 +124,7 @@ test "later games leave the score alone, whether they take more tries or fewer" 
   for taken in [7, 9, 2, 2, 3, 1] {
     for count in 1..=taken { notebook.record(3, 40, count == taken) }
     notebook.wipe_strip(3)
-    expect notebook.entry(3) == Entry { fewest_tries: 7 }
+    expect notebook.entry(3) == Entry { score: 7 }
   }
 }
 
@@ -141,7 +137,7 @@ test "a spring is stiffened only after a win, and each step is taken once" {
   notebook.stiffen(1, 1)
   notebook.record(1, 50, true)
   for steps in [1, 3] { notebook.stiffen(1, steps) }
-  expect notebook.entry(1) == Entry { tries: [50], fewest_tries: 2, spring_steps: 1 }
+  expect notebook.entry(1) == Entry { tries: [50], score: 2, spring_steps: 1 }
   notebook.wipe_strip(1)
-  expect notebook.entry(1) == Entry { fewest_tries: 2 }
+  expect notebook.entry(1) == Entry { score: 2 }
 }

@@ -135,7 +135,7 @@ test "an earlier notebook opens with its own springs, and practice leaves a serv
 
 test "a saved spring that can't be offered gives way to the round's own" {
   (number, time) = each((3, 780ms), (8, 1980ms))
-  tab = open_muted(notebook: notebook_at(number, Entry { fewest_tries: 7, spring_steps: 5 }))
+  tab = open_muted(notebook: notebook_at(number, Entry { score: 7, spring_steps: 5 }))
   shove(tab, time)
   expect spring(tab) == "" and buttons(tab) == ["Play again", "Next round"]
   expect pats(tab, number) == 2
@@ -172,7 +172,7 @@ test "another tab's try, or its spring in another round, leaves a fall alone" {
   expect outcome(tab) == "Butter side up! You held for 0.90 s." and pins(tab) == ["1", "2"]
 }
 
-const stiffened_elsewhere = notebook_at(1, Entry { tries: [5], fewest_tries: 1, spring_steps: 1 })
+const stiffened_elsewhere = notebook_at(1, Entry { tries: [5], score: 1, spring_steps: 1 })
 
 test "a shove lands by the round's newest spring, even if its tab hasn't heard of that" {
   tab = open_round(1)

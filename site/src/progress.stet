@@ -113,7 +113,7 @@ pub view Victory(number: RoundNumber) {
       <h3>"Saved in {tries.with_noun("try", "tries")}" <Pats count={entry.pats()}/></h3>
       <p>
         "The widest window is {as_seconds(game.round.window.notches())}."
-        if entry.fewest_tries is some(score) and score != tries {
+        if entry.score is some(score) and score != tries {
           " " <span class="practice">"Replays are practice. Your score stays at {score}."</span>
         }
       </p>

@@ -247,7 +247,7 @@ test "the last special leads nowhere, even once it's won" {
 }
 
 test "a special's saved tries show what they did on the visit that made them" {
-  tab = open_muted(notebook: notebook_at(10, Entry { tries: [20, 45], fewest_tries: 2 }))
+  tab = open_muted(notebook: notebook_at(10, Entry { tries: [20, 45], score: 2 }))
   expect tab.texts(css(".name"))
     == ["135 cm table · 7 cm melba", "100 cm table · 15 cm rye", "60 cm table · 9 cm brioche"]
   expect tab.texts(css(".pin.won")) == ["2"]

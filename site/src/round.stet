@@ -1,7 +1,7 @@
 // A Round can only be made by `offer`, so the page can't show one that hasn't passed its trials.
 import ./fall { Landing }
 import ./pusher { Hold, Preload, Steps, full_wind, notch_ms, notches_per_step }
-import ./station { Station }
+import ./station { Bread, Height, Station }
 
 // Someone who watches the needle can let go within about 60 ms of a mark, once they've had time
 // to see it moving.
@@ -9,6 +9,10 @@ const narrowest_window = 120 / notch_ms
 pub const earliest_window = 300 / notch_ms
 
 pub data Setup { preload: Preload, stations: List<Station> }
+
+pub fn laid(preload: Preload, tables: [(Height, Bread)]) -> Setup {
+  Setup { preload, stations: tables.map(((height_cm, bread)) => Station { height_cm, bread }) }
+}
 
 // A run of holds, including both of its ends.
 pub data Stretch { first: Hold, last: Hold } where first <= last
@@ -149,4 +153,12 @@ pub fn Round.is_won_by(self, hold: Hold) -> Bool {
   claim if @window.first <= hold <= @window.last { result }
 
   are_all_up(@landings(hold))
+}
+
+// Few holds win, and none of them is a tap or full wind.
+pub fn Round.is_challenging(self, most_wins: Int) -> Bool {
+  wins = List.filled_by(full_wind + 1, hold => @is_won_by(hold))
+  wins.count(is_win => is_win) <= most_wins
+    and not wins[..earliest_window].has(true)
+    and not wins[full_wind]
 }

@@ -21,7 +21,7 @@ pub fn invent(number: Int) -> Round? {
   tables = 3 + number % 2
   for _ in 0..most_proposals {
     setup = propose(edit rng, tables) else continue
-    if offer(setup) is some(round) and is_challenging(round, most_winning_holds) { return round }
+    if offer(setup) is some(round) and round.is_challenging(most_winning_holds) { return round }
   }
 
   none
@@ -60,12 +60,4 @@ fn fits_beside(chosen: [Station], station: Station) -> Bool {
   chosen.all(other => {
     other.bread != station.bread and (other.height_cm - station.height_cm).abs() >= least_gap_cm
   })
-}
-
-// Few holds win, and none of them is a tap or full wind.
-pub fn is_challenging(round: Round, most_wins: Int) -> Bool {
-  wins = List.filled_by(full_wind + 1, hold => round.is_won_by(hold))
-  wins.count(is_win => is_win) <= most_wins
-    and not wins[..earliest_window].has(true)
-    and not wins[full_wind]
 }
