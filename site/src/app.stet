@@ -1,13 +1,15 @@
 import widgets/tabs
 import widgets/tooltips { Tooltips }
 import ./bill { Bill }
+import ./briefing { Briefing, OrderBriefing, Stiffness }
 import ./chart { Chart }
 import ./controls { Dial, Outcome, WindButton }
 import ./game
 import ./notebook { tries_for_three_pats, tries_for_two_pats }
+import ./panels { OrderEnd, Victory }
+import ./picker { RoundPicker }
 import ./playback
 import ./presses
-import ./progress { Briefing, OrderBriefing, OrderEnd, RoundPicker, Stiffness, Victory }
 import ./saves
 import ./scene { Scene }
 import ./sound { SoundButton }

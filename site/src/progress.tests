@@ -1,4 +1,6 @@
+// Winning rounds, their scores, and moving between them.
 import test_tabs { BrowserTab, css, wait }
+import ./course
 import ./notebook { Entry, Notebook }
 import ./player {
   bands, choose_round, hold_space, lose, notebook_at, open_muted, outcome, pats, pins, reopen_with,
