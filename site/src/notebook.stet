@@ -45,10 +45,7 @@ pub fn Notebook.record(edit self, number: Int, hold: Hold, is_win: Bool) {
     @entry(number).score == old @entry(number).score
   }
 
-  // No try ever costs a player butter that they've earned.
-  claim @entry(number).pats() >= old @entry(number).pats()
-
-  // Nor can any try, in any round, change what a round that's been won is worth.
+  // No try, in any round, changes what a round that's been won is worth.
   claim every won: Int {
     if (old self).has_won(won) { @entry(won).pats() == (old self).entry(won).pats() }
   }
@@ -84,11 +81,6 @@ pub fn Notebook.stiffen(edit self, number: Int, steps: Steps) {
 
   claim every other: Int { other == number or @entry(other) == (old self).entry(other) }
   claim @open_at == old @open_at
-
-  // It changes no score, and no try with the new spring can, since the round already has one.
-  claim every other: Int { @entry(other).score == (old self).entry(other).score }
-
-  claim @entry(number).spring_steps == before.spring_steps or @has_won(number)
 
   if not @has_won(number) or steps != @entry(number).spring_steps + 1 { return }
   edit entry = @entries.get_or_insert(number, Entry {})

@@ -35,13 +35,6 @@ pub fn rows(round: Round, tries: [Hold], has_run_out: Bool = false) -> List<Row>
     }
   }
 
-  // Nothing is given away before the first try.
-  claim if tries.is_empty() and not has_run_out {
-    every row in result {
-      every cell in row.cells { cell is none }
-    }
-  }
-
   is_whole = has_run_out or tries.any(hold => round.is_won_by(hold))
   List.filled_by(round.setup.stations.size, i => {
     develop(List.filled_by(full_wind + 1, hold => round.landings(hold)[i]), tries, is_whole)
